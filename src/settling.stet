@@ -5,6 +5,7 @@
 // milligrams a liter, which is the same as grams a cubic meter.
 
 import arrays
+import ./microbes { Grams }
 
 // Layer 0 is at the rim.
 pub const layer_count = 10
@@ -25,7 +26,6 @@ const packed_crowding = 14_000
 const hindrance_power = 5
 const speck_speed = 300
 
-pub type Grams = Int where it >= 0
 pub type Layer = Int where 0 <= it < layer_count
 
 // These ranges keep anything from crossing more than half a layer in a step.
@@ -128,6 +128,23 @@ pub fn SettlingTank.feed(edit self, floc: Grams, specks: Grams) {
 
   @floc[feed_layer] += floc
   @specks += specks
+}
+
+// Microbes die here too, so sludge can't be stored for free. Returns a minute's dead.
+pub fn SettlingTank.decay(edit self) -> Grams {
+  claim @held() + result == old @held()
+
+  var total = 0
+  for layer in 0..layer_count {
+    invariant @floc.sum() + total == (old @floc).sum() and total >= 0
+    invariant every grams in @floc { grams >= 0 }
+
+    dead = microbes.decay(@floc[layer])
+    @floc[layer] -= dead
+    total += dead
+  }
+
+  total
 }
 
 // What left the tank in a minute.

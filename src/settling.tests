@@ -65,3 +65,8 @@ test "floc that's fed in takes time to reach the floor" {
   _ = floc_lost(edit tank, pumping, 20)
   expect tank.settle(pumping).returned > 0
 }
+
+test "sludge decays in every layer" {
+  var tank = mixed_tank(4000)
+  expect tank.decay() == 100 and tank.floc.all(grams => grams == 239_990)
+}
