@@ -1,0 +1,60 @@
+const dry = Sewage { flow: 200_000, waste_grams_an_hour: 44_000 }
+const flood = Sewage { flow: 550_000, waste_grams_an_hour: 44_000 }
+
+fn Plant.run_hours(edit self, hours: Int, sewage: Sewage, controls: Controls) {
+  for _ in 0..hours * 60 { _ = @run_minute(sewage, controls) }
+}
+
+fn after_hours(hours: Int, sewage: Sewage, controls: Controls) -> Plant {
+  var plant = Plant.new()
+  plant.run_hours(hours, sewage, controls)
+  plant
+}
+
+test "in dry weather the default controls hold the plant steady" {
+  plant = after_hours(7 * 24, dry, Controls {})
+  expect (plant.mass() - plant.opening_mass).abs() < plant.opening_mass / 20
+  expect plant.waste_out < 20.0 and plant.settling.floc[0] == 0
+}
+
+test "a flood washes sludge over the rim, and the return pump saves much of it" {
+  neglected = after_hours(16, flood, Controls {}).ledger.overflowed
+  pumped = after_hours(16, flood, Controls { return_pump: 16 }).ledger.overflowed
+  expect neglected > 300_000 and pumped < neglected / 5
+}
+
+test "with the return pump off, the microbes pile up in the settling tank" {
+  plant = after_hours(24, dry, Controls { return_pump: 0 })
+  expect plant.aeration.microbes < plant.mass() / 10 and plant.waste_out > 60.0
+}
+
+test "oxygen answers the air within the hour, and the river hours later" {
+  usual = Controls {}
+  cut = Controls { air: 4 }
+  expect after_hours(1, dry, cut).aeration.oxygen < 0.5
+  expect after_hours(1, dry, cut).waste_out < after_hours(1, dry, usual).waste_out + 2.0
+  expect after_hours(12, dry, cut).waste_out > after_hours(12, dry, usual).waste_out + 25.0
+}
+
+test "the population takes days to answer the discard pump" {
+  doubled = Controls { discard: 8 }
+  opening = Plant.new().mass()
+  expect after_hours(8, dry, doubled).mass() > opening * 97 / 100
+  expect after_hours(10 * 24, dry, doubled).mass() < opening * 80 / 100
+}
+
+type Hours = Int where 0 <= it <= 12
+
+test "any sewage and any controls leave a sound plant" (
+  spells: List<(Hours, SewageFlow, u16, Controls)>,
+) {
+  var plant = Plant.new()
+  for (hours, flow, waste, controls) in spells {
+    plant.run_hours(hours, Sewage { flow, waste_grams_an_hour: Int(waste) * 2 }, controls)
+
+    Ledger { grown, decayed, discarded, overflowed } = plant.ledger
+    expect plant.mass() == plant.opening_mass + grown - decayed - discarded - overflowed
+    expect plant.waste_out >= 0.0
+    expect plant.settling.floc.all(grams => settling.crowding(grams) < 15_000)
+  }
+}
