@@ -1,0 +1,104 @@
+// What the town sends down the sewer: a daily rhythm, holiday weekends and storms. All of it
+// follows from a seed and the time, so the forecast and the sewer can't disagree.
+import random
+import ./calendar { Time, day, hour }
+import ./plant { Sewage, SewageFlow }
+
+pub type Seed = u32
+
+// The averages of an ordinary dry day, in liters and grams an hour.
+const usual_flow = 200_000
+const usual_waste = 44_000
+
+// The percent of the average that arrives on each hour, from midnight.
+const daily_rhythm = [
+  70, 60, 55, 50, 50, 60, 80, 110, 130, 140, 135, 125,
+  120, 115, 110, 105, 105, 110, 120, 125, 120, 110, 95, 80,
+]
+
+// On the day after a holiday, everyone comes home and the dairy washes out its vats.
+pub table DayKind | flow_percent: Int | waste_percent: Int {
+  ordinary        | 100               | 100
+  holiday         | 55                | 30
+  homecoming      | 110               | 130
+}
+
+// Every other weekend is a holiday, from Saturday to Monday, starting with the first.
+const holiday_cycle = 14 * day
+const first_holiday = 5 * day
+const holiday_length = 3 * day
+
+pub data Holiday { start: Time, end: Time }
+
+// The holiday weekend that's coming or under way, or whose homecoming day this is.
+pub fn next_holiday(now: Time) -> Holiday {
+  first_is_over = first_holiday + holiday_length + day
+  start = first_holiday + (now + holiday_cycle - first_is_over) / holiday_cycle * holiday_cycle
+  Holiday { start, end: start + holiday_length }
+}
+
+pub fn day_kind(now: Time) -> DayKind {
+  holiday = next_holiday(now)
+  if now < holiday.start { :ordinary } else if now < holiday.end { :holiday } else { :homecoming }
+}
+
+// `rain_flow` is what the rain adds at its height, in liters an hour.
+pub table Strength | title: Str   | rain_flow: Int {
+  shower           | "shower"     | 160_000
+  storm            | "storm"      | 320_000
+  cloudburst       | "cloudburst" | 400_000
+}
+
+pub data Storm { strength: Strength, start: Time, end: Time }
+
+// Each spell of four days has one storm, which is over before the next spell.
+const spell_length = 4 * day
+const storm_rise = 2 * hour
+const storm_fall = 4 * hour
+
+// The first rain scours the sewers, and brings this many grams of waste in each cubic meter.
+const first_flush = 3 * hour
+const first_flush_waste = 60
+
+fn storm_of_spell(seed: Seed, spell: Size) -> Storm {
+  var rng = random.stream(seed, spell)
+  start = spell * spell_length + rng.between(30, 70) * hour
+  end = start + rng.between(14, 22) * hour
+
+  // The first lesson is always a storm that the return pump can handle.
+  strength: Strength = if spell == 0 { :storm } else { Strength.all[rng.below(Strength.all.size)] }
+  Storm { strength, start, end }
+}
+
+// The storm that's coming or under way.
+pub fn next_storm(seed: Seed, now: Time) -> Storm {
+  storm = storm_of_spell(seed, now / spell_length)
+  if now < storm.end { storm } else { storm_of_spell(seed, now / spell_length + 1) }
+}
+
+// The rain that reaches the plant, in liters an hour.
+pub fn Storm.flow_at(self, now: Time) -> Size {
+  if now < @start or now >= @end { return 0 }
+
+  peak = @strength.rain_flow
+  min(peak, min(peak * (now - @start) / storm_rise, peak * (@end - now) / storm_fall))
+}
+
+// The rhythm runs in a straight line from each hour to the next. This is in sixtieths of a percent.
+fn rhythm(now: Time) -> Int {
+  this_hour = daily_rhythm[now / hour % 24]
+  next_hour = daily_rhythm[(now / hour + 1) % 24]
+  this_hour * hour + (next_hour - this_hour) * (now % hour)
+}
+
+pub fn sewage(seed: Seed, now: Time) -> Sewage {
+  kind = day_kind(now)
+  scale = 100 * 100 * hour
+  dry_flow = usual_flow * kind.flow_percent * rhythm(now) / scale
+  dry_waste = usual_waste * kind.waste_percent * rhythm(now) / scale
+
+  storm = next_storm(seed, now)
+  rain = storm.flow_at(now)
+  scoured = if now < storm.start + first_flush { rain * first_flush_waste / 1000 } else { 0 }
+  Sewage { flow: SewageFlow(dry_flow + rain), waste_grams_an_hour: dry_waste + scoured }
+}

@@ -1,0 +1,54 @@
+test day_kind {
+  0           => :ordinary
+  5 * day - 1 => :ordinary
+  5 * day     => :holiday
+  8 * day - 1 => :holiday
+  8 * day     => :homecoming
+  9 * day - 1 => :homecoming
+  9 * day     => :ordinary
+  12 * day    => :ordinary
+  19 * day    => :holiday
+}
+
+test "a holiday runs from Saturday to Monday" (now: u32) {
+  holiday = next_holiday(now)
+  expect calendar.weekday_and_clock(holiday.start) == "Sat 00:00"
+  expect calendar.weekday_and_clock(holiday.end - 1) == "Mon 23:59"
+  expect now < holiday.end + day and holiday.start - 10 * day <= now
+}
+
+test "a dry day peaks in the morning" {
+  expect sewage(1, 4 * hour) == Sewage { flow: 100_000, waste_grams_an_hour: 22_000 }
+  expect sewage(1, 9 * hour) == Sewage { flow: 280_000, waste_grams_an_hour: 61_600 }
+  expect sewage(1, 6 * hour + 30).flow == 190_000
+}
+
+test "a holiday brings half the water and a third of the food" {
+  expect sewage(1, 5 * day + 4 * hour) == Sewage { flow: 55_000, waste_grams_an_hour: 6600 }
+}
+
+test "the first storm comes on day 2 or 3, and adds water but little food" (seed: Seed) {
+  storm = next_storm(seed, 0)
+  expect storm.strength is :storm and day <= storm.start < 3 * day
+
+  height = storm.start + 6 * hour
+  dry = sewage(seed, height % day)
+  expect sewage(seed, height) == Sewage { ..dry, flow: dry.flow + 320_000 }
+}
+
+test "it rains when the forecast said that it would, and at no other time" (seed: Seed, now: u32) {
+  forecast = next_storm(seed, now)
+  expect now < forecast.end
+
+  for later in Int(now)..forecast.end by 10 {
+    expect next_storm(seed, later) == forecast
+    expect (forecast.flow_at(later) > 0) == (later > forecast.start)
+    expect sewage(seed, later).flow - forecast.flow_at(later) <= 308_000
+  }
+}
+
+test "a season has storms of every strength, and another seed has other storms" {
+  season = List.filled_by(20, spell => storm_of_spell(1, spell))
+  expect Strength.all.all(strength => season.any(storm => storm.strength == strength))
+  expect season != List.filled_by(20, spell => storm_of_spell(2, spell))
+}
