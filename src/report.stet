@@ -1,0 +1,91 @@
+// The report on one shift, which builds up a minute at a time.
+import ./calendar { Time, hour }
+import ./microbes { Grams }
+import ./plant { Ledger, Sewage }
+
+pub const shift_length = 8 * hour
+
+// The permit limits the averages of the water that a shift sends to the river. The clarity is in
+// centimeters, and the waste in milligrams a liter.
+pub const permit_clarity = 60
+pub const permit_waste = 25
+
+// How far down a white disk can be seen, in centimeters, if this much water carries these solids.
+// It's 240 in pure water, and 60 at 30 milligrams a liter.
+pub fn clarity(solids: Grams, liters: Size) -> Int {
+  if liters == 0 { return 240 }
+  2400 * liters / (solids * 1000 + 10 * liters)
+}
+
+// What a careful operator needs to treat this sewage.
+pub fn budget_watts(sewage: Sewage) -> Size {
+  8000 + sewage.waste_grams_an_hour * 35 / 100 + sewage.flow * 40 / 1000
+}
+
+// What the meters read in one minute.
+pub data Meters { liters_out: Size, waste_out: F64, watts: Size, budget_watts: Size }
+
+pub type Report {
+  pub readonly start: Time,
+  pub readonly minutes: Size = 0,
+  pub readonly opening_mass: Grams,
+  pub readonly closing_mass: Grams,
+  pub readonly ledger: Ledger = Ledger {},
+  pub readonly liters_out: Size = 0,
+  waste_out_milligrams: F64 = 0.0,
+  watt_minutes: Size = 0,
+  budget_watt_minutes: Size = 0,
+}
+  // The books balance.
+  claim @closing_mass == @opening_mass + @ledger.gain()
+
+pub fn Report.new(start: Time, mass: Grams) -> Report {
+  Report { start, opening_mass: mass, closing_mass: mass }
+}
+
+// `mass` is what the plant holds after that minute.
+pub fn Report.record(edit self, entries: Ledger, mass: Grams, meters: Meters) {
+  proved require mass == @closing_mass + entries.gain()
+
+  @minutes += 1
+  @closing_mass = mass
+  @ledger = @ledger.plus(entries)
+  @liters_out += meters.liters_out
+  @waste_out_milligrams += meters.waste_out * F64(meters.liters_out)
+  @watt_minutes += meters.watts
+  @budget_watt_minutes += meters.budget_watts
+}
+
+table shift_name(start_hour: Int) -> Str {
+  6    => "morning"
+  14   => "evening"
+  else => "night"
+}
+
+pub fn Report.name(self) -> Str { shift_name(@start / hour % 24) }
+
+pub fn Report.clarity(self) -> Int { clarity(@ledger.overflowed, @liters_out) }
+
+// In milligrams a liter.
+pub fn Report.waste_out(self) -> Int {
+  if @liters_out == 0 { return 0 }
+  (@waste_out_milligrams / F64(@liters_out)).round().to_int() else panic("waste is finite")
+}
+
+pub fn Report.kilowatt_hours(self) -> Int { @watt_minutes / (1000 * hour) }
+pub fn Report.budget_kilowatt_hours(self) -> Int { @budget_watt_minutes / (1000 * hour) }
+
+pub table Verdict | meets_permit: Bool | meaning: Str {
+  good            | true               | "clean water, within the power budget"
+  costly          | true               | "clean water, but over the power budget"
+  dirty           | false              | "too much waste reached the river"
+  cloudy          | false              | "too many microbes went over the rim"
+}
+
+// This judges the whole numbers that the trainee sees, so the verdict never seems to contradict
+// them.
+pub fn Report.verdict(self) -> Verdict {
+  if @clarity() < permit_clarity { return :cloudy }
+  if @waste_out() > permit_waste { return :dirty }
+  if @kilowatt_hours() > @budget_kilowatt_hours() { :costly } else { :good }
+}
