@@ -20,7 +20,7 @@ const daily_rhythm = [
 pub table DayKind | flow_percent: Int | waste_percent: Int {
   ordinary        | 100               | 100
   holiday         | 55                | 30
-  homecoming      | 110               | 130
+  homecoming      | 105               | 118
 }
 
 // Every other weekend is a holiday, from Saturday to Monday, starting with the first.
