@@ -1,0 +1,108 @@
+// An old hand who looks at the gauges and the forecast, and says the one thing that matters most.
+import ./calendar { day, hour }
+import ./controls { Control, Turn }
+import ./practice { Practice }
+import ./report
+import ./settling
+import ./town
+
+pub table Advice | is_urgent: Bool | text: Str {
+  washed_out     | true            | "Almost no microbes are left. Press n to start again."
+  choking        | true            | "The microbes are short of oxygen. Give them more air."
+  feasting       | true            | "Waste is getting through. The microbes eat faster with more air."
+  storm_pumping  | true            | "Rain pushes sludge into the settling tank. Pump it back faster."
+  sludge_piling  | true            | "Sludge is piling up in the settling tank. Pump it back faster."
+  thin_for_rain  | false           | "A cloudburst will outrun sludge this thick. Discard more now."
+  keep_for_rush  | false           | "You'll need every microbe after the holiday. Discard less."
+  too_few        | false           | "Discard less, or there will be too few microbes for the waste."
+  too_many       | false           | "Discard more, or the sludge will get too thick to settle."
+  spare_air      | false           | "There's oxygen to spare. Less air would save power."
+  spare_pumping  | false           | "The sludge is low and it's dry. Ease off the return pump."
+  ride_it_out    | false           | "The water is outrunning the sludge. Hold on until the rain eases."
+  steady         | false           | "Nothing to change. Give the plant time to answer."
+}
+
+// The turn of a control that each piece of advice asks for.
+pub table remedy(advice: Advice) -> (Control, Turn)? {
+  :choking or :feasting                  => (:air, :up)
+  :spare_air                             => (:air, :down)
+  :storm_pumping or :sludge_piling       => (:return_pump, :up)
+  :spare_pumping                         => (:return_pump, :down)
+  :thin_for_rain or :too_many            => (:discard, :up)
+  :keep_for_rush or :too_few             => (:discard, :down)
+  :washed_out or :ride_it_out or :steady => none
+}
+
+// The oxygen that's enough and not wasteful, in milligrams a liter.
+pub const low_oxygen = 1.2
+pub const high_oxygen = 3.0
+
+const washed_out_grams = 100_000
+
+// Past the storm notch, the return pump costs much and gains little.
+const storm_return_notch = 12
+const dry_return_notch = 5
+
+// The population to aim for. It takes days to move, so the aim depends on the forecast.
+table Plan   | grams: Int {
+  usual      | 5_000_000
+  cloudburst | 4_000_000
+  holiday    | 5_600_000
+}
+
+fn plan(practice: Practice) -> Plan {
+  storm = town.next_storm(practice.seed, practice.now)
+  if storm.strength is :cloudburst and 0 < storm.start - practice.now < 2 * day {
+    return :cloudburst
+  }
+
+  if town.next_holiday(practice.now).start - practice.now < day { :holiday } else { :usual }
+}
+
+// Advice on a slow control has to be about its setting. If it were only about the population, it
+// would go on asking for more long after the pump was doing enough.
+fn discard_advice(practice: Practice) -> Advice? {
+  aim = plan(practice)
+  usual = controls.Controls {}.discard
+  wanted = (usual + (practice.plant.mass() - aim.grams) / 100_000).clamp(0, controls.top_notch)
+  notch = practice.controls.discard
+  if notch < wanted - 1 {
+    return if aim is :cloudburst { :thin_for_rain } else { :too_many }
+  }
+
+  if notch > wanted + 1 or (notch > 0 and wanted == 0) {
+    return if aim is :holiday { :keep_for_rush } else { :too_few }
+  }
+
+  none
+}
+
+pub fn advise(practice: Practice) -> Advice {
+  plant = practice.plant
+  set = practice.controls
+  if plant.mass() < washed_out_grams { return :washed_out }
+
+  // Clean water comes before the power bill.
+  is_overfed = plant.aeration.waste > F64(report.permit_waste - 3)
+  if set.air < controls.top_notch {
+    if plant.aeration.oxygen < low_oxygen { return :choking }
+    if is_overfed and plant.aeration.oxygen < high_oxygen { return :feasting }
+  }
+
+  storm = town.next_storm(practice.seed, practice.now)
+  is_wet = storm.strength is not :shower and practice.now >= storm.start - hour
+  settled_percent = plant.settling.mass() * 100 / plant.mass()
+  if set.return_pump < storm_return_notch {
+    if is_wet { return :storm_pumping }
+    if settled_percent > (if is_overfed { 18 } else { 30 }) { return :sludge_piling }
+  }
+
+  if discard_advice(practice) is some(advice) { return advice }
+  if plant.aeration.oxygen > high_oxygen and set.air > 0 and not is_overfed { return :spare_air }
+  if not is_wet and not is_overfed and settled_percent < 20 and set.return_pump > dry_return_notch {
+    return :spare_pumping
+  }
+
+  is_rising = plant.settling.is_outrun(settling.feed_layer - 1, practice.flows())
+  if is_rising { :ride_it_out } else { :steady }
+}

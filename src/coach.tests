@@ -1,0 +1,80 @@
+// Plays as a trainee who does what the coach says, one notch every quarter of an hour.
+fn Practice.follow_coach(edit self, days: Int) {
+  for _ in 0..days * 24 * 4 {
+    if remedy(advise(self)) is some((control, turn)) { @turn(control, turn) }
+    @run(15)
+  }
+}
+
+fn coached(seed: town.Seed, days: Int) -> Practice {
+  var practice = Practice.new(seed)
+  practice.follow_coach(days)
+  practice
+}
+
+fn left_alone(seed: town.Seed, days: Int) -> Practice {
+  var practice = Practice.new(seed)
+  practice.run(days * day)
+  practice
+}
+
+fn Practice.breaches(self) -> Int { @reports.count(each => not each.verdict().meets_permit) }
+
+fn Practice.kilowatt_hours(self) -> Int { @reports.sum(each => each.kilowatt_hours()) }
+
+fn Practice.turn_fully(edit self, control: Control, turn: Turn) {
+  for _ in 0..controls.top_notch { @turn(control, turn) }
+}
+
+test "left alone, the plant clouds the river in the first storm and fouls it after the holiday" {
+  reports = left_alone(u32(each(1..=6)), 9).reports
+  expect reports[..4 * 3].any(each => each.verdict() is :cloudy)
+  expect reports[8 * 3..].any(each => each.verdict() is :dirty)
+}
+
+test "the coach gets through the first storm, whenever it comes" (seed: town.Seed) {
+  expect coached(seed, 4).breaches() == 0
+}
+
+test "the coach meets the permit for a fortnight, on less power" {
+  seed = u32(each(1..=6))
+  practice = coached(seed, 14)
+  expect practice.breaches() == 0
+  expect practice.kilowatt_hours() < left_alone(seed, 14).kilowatt_hours() * 95 / 100
+}
+
+test "the coach notices a control that's been turned off, and repairs the harm" {
+  (control, advice) =
+    each((Control.air, Advice.choking), (Control.return_pump, Advice.sludge_piling))
+  var practice = Practice.new(1)
+  practice.turn_fully(control, :down)
+  practice.run(8 * hour)
+  expect advise(practice) == advice
+
+  practice.follow_coach(1)
+  expect practice.reports[3].verdict().meets_permit
+}
+
+test "the coach says so when the population is gone" {
+  var practice = Practice.new(1)
+  practice.turn_fully(:return_pump, :down)
+  practice.turn_fully(:discard, :up)
+  practice.run(10 * day)
+  expect advise(practice) == :washed_out
+}
+
+type Minutes = Int where 0 <= it <= 900
+
+test "the coach never asks for a turn that a control can't make" (
+  seed: town.Seed,
+  moves: List<(Control, Turn, Minutes)>,
+) {
+  var practice = Practice.new(seed)
+  for (moved, way, minutes) in moves {
+    practice.turn_fully(moved, way)
+    practice.run(minutes)
+    if remedy(advise(practice)) is some((control, turn)) {
+      expect practice.controls.notch(control) != if turn is :up { 20 } else { 0 }
+    }
+  }
+}
