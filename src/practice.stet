@@ -1,6 +1,7 @@
 // One run of the plant, shift after shift. It knows nothing of the screen or of real time.
 import ./calendar { Time, hour }
 import ./controls { Control, Controls, Turn }
+import ./gauges { Reading }
 import ./plant { Plant, Sewage }
 import ./report { Meters, Report }
 import ./settling { Flows }
@@ -42,9 +43,26 @@ pub fn Practice.sewage(self) -> Sewage { town.sewage(@seed, @now) }
 
 pub fn Practice.flows(self) -> Flows { plant.settling_flows(@sewage(), @controls) }
 
+pub fn Practice.reading(self) -> Reading {
+  // The water's clarity comes of what's going over the rim, which a trial minute shows.
+  var trial = copy @plant
+  overflowing = trial.run_minute(@sewage(), @controls).overflowed
+  Reading {
+    controls: @controls,
+    sewage_flow: @sewage().flow,
+    oxygen: @plant.aeration.oxygen,
+    settled_grams: @plant.settling.mass(),
+    microbe_grams: @plant.mass(),
+    waste_out: @plant.waste_out,
+    clarity: report.clarity(overflowing, @liters_out_a_minute()),
+  }
+}
+
+fn Practice.liters_out_a_minute(self) -> Int { @flows().over_rim / hour }
+
 pub fn Practice.run_minute(edit self) {
   sewage = @sewage()
-  liters_out = @flows().over_rim / hour
+  liters_out = @liters_out_a_minute()
   entries = @plant.run_minute(sewage, @controls)
   meters = Meters {
     liters_out,

@@ -43,10 +43,10 @@ pub fn day_kind(now: Time) -> DayKind {
 }
 
 // `rain_flow` is what the rain adds at its height, in liters an hour.
-pub table Strength | title: Str   | rain_flow: Int {
-  shower           | "shower"     | 160_000
-  storm            | "storm"      | 320_000
-  cloudburst       | "cloudburst" | 400_000
+pub table Strength | rain_flow: Int {
+  shower           | 160_000
+  storm            | 320_000
+  cloudburst       | 400_000
 }
 
 pub data Storm { strength: Strength, start: Time, end: Time }
@@ -101,4 +101,22 @@ pub fn sewage(seed: Seed, now: Time) -> Sewage {
   rain = storm.flow_at(now)
   scoured = if now < storm.start + first_flush { rain * first_flush_waste / 1000 } else { 0 }
   Sewage { flow: SewageFlow(dry_flow + rain), waste_grams_an_hour: dry_waste + scoured }
+}
+
+pub fn storm_forecast(seed: Seed, now: Time) -> Text {
+  storm = next_storm(seed, now)
+  if now < storm.start {
+    return "{storm.strength.name} in {calendar.span(storm.start - now)}"
+  }
+
+  "{storm.strength.name} now, for {calendar.span(storm.end - now)}"
+}
+
+pub fn holiday_forecast(now: Time) -> Text {
+  holiday = next_holiday(now)
+  match day_kind(now) {
+    :ordinary => "holiday weekend in {calendar.span(holiday.start - now)}"
+    :holiday => "holiday now, then a rush in {calendar.span(holiday.end - now)}"
+    :homecoming => "the town is back: extra waste today"
+  }
 }

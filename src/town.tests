@@ -52,3 +52,15 @@ test "a season has storms of every strength, and another seed has other storms" 
   expect Strength.all.all(strength => season.any(storm => storm.strength == strength))
   expect season != List.filled_by(20, spell => storm_of_spell(2, spell))
 }
+
+test holiday_forecast {
+  6 * hour            => "holiday weekend in 4 d 18 h"
+  7 * day + 20 * hour => "holiday now, then a rush in 4 h"
+  8 * day             => "the town is back: extra waste today"
+}
+
+test "the forecast counts down to a storm, and then to its end" {
+  storm = next_storm(1, 0)
+  expect storm_forecast(1, storm.start - 5 * hour) == "storm in 5 h"
+  expect storm_forecast(1, storm.end - 20) == "storm now, for 20 min"
+}

@@ -1,0 +1,61 @@
+// What the plant's instruments read, and how each reading is shown.
+import ./controls { Control, Controls }
+import ./report
+import ./aeration
+
+pub data Reading {
+  controls: Controls,
+  sewage_flow: Int,
+  oxygen: F64,
+  settled_grams: Int,
+  microbe_grams: Int,
+  waste_out: F64,
+  clarity: Int,
+}
+
+// Each control is followed by the gauge that answers it first. `low` and `high` are the ends of a
+// chart's scale, in the gauge's unit.
+pub table Gauge | title: Str  | unit: Str | places: Size | low: F64 | high: F64 {
+  sewage        | "Sewage"    | "m³/h"    | 0            | 0.0      | 700.0
+  air           | "Air"       | "%"       | 0            | 0.0      | 100.0
+  oxygen        | "Oxygen"    | "mg/L"    | 1            | 0.0      | 7.0
+  return_pump   | "Return"    | "m³/h"    | 0            | 0.0      | 400.0
+  settled       | "Settled"   | "kg"      | 0            | 0.0      | 3000.0
+  discard       | "Discard"   | "m³/h"    | 1            | 0.0      | 10.0
+  microbes      | "Microbes"  | "kg"      | 0            | 3000.0   | 6500.0
+  waste_out     | "Waste out" | "mg/L"    | 0            | 0.0      | 40.0
+  clarity       | "Clarity"   | "cm"      | 0            | 0.0      | 200.0
+}
+
+pub table gauge_of(control: Control) -> Gauge {
+  :air         => :air
+  :return_pump => :return_pump
+  :discard     => :discard
+}
+
+pub fn Reading.value(self, gauge: Gauge) -> F64 {
+  match gauge {
+    :sewage => F64(@sewage_flow) / 1000.0
+    :air => F64(@controls.air_percent())
+    :oxygen => @oxygen
+    :return_pump => F64(@controls.return_flow()) / 1000.0
+    :settled => F64(@settled_grams) / 1000.0
+    :discard => F64(@controls.discard_flow()) / 1000.0
+    :microbes => F64(@microbe_grams) / 1000.0
+    :waste_out => @waste_out
+    :clarity => F64(@clarity)
+  }
+}
+
+pub fn Reading.text(self, gauge: Gauge) -> Text {
+  "{@value(gauge).to_fixed(gauge.places).with_commas()} {gauge.unit}"
+}
+
+pub fn Reading.is_alarming(self, gauge: Gauge) -> Bool {
+  match gauge {
+    :oxygen => @oxygen < aeration.choking_oxygen
+    :waste_out => @waste_out.round() > F64(report.permit_waste)
+    :clarity => @clarity < report.permit_clarity
+    :sewage | :air | :return_pump | :settled | :discard | :microbes => false
+  }
+}

@@ -1,0 +1,16 @@
+// The text styles that the pages share.
+import extra/tui { Style }
+import ./report { Verdict }
+
+pub const plain = Style {}
+pub const faint = Style { dim: true }
+pub const strong = Style { bold: true }
+pub const accent = Style { color: :cyan, bold: true }
+pub const notice = Style { color: :yellow }
+pub const alarm = Style { color: :red, bold: true }
+
+pub table of_verdict(verdict: Verdict) -> Style {
+  :good             => Style { color: :green }
+  :costly           => notice
+  :dirty or :cloudy => alarm
+}
