@@ -119,6 +119,11 @@ pub fn SettlingTank.mass(self) -> Grams {
   @floc.sum() + @specks
 }
 
+// Floc and specks together.
+pub fn SettlingTank.crowding_at(self, layer: Layer) -> Int {
+  crowding(@floc[layer] + if layer < feed_layer { @specks / feed_layer } else { 0 })
+}
+
 pub fn SettlingTank.is_outrun(self, layer: Layer, flows: Flows) -> Bool {
   layer < feed_layer and flows.rising_speed() > sinking_speed(@floc[layer])
 }

@@ -6,6 +6,7 @@ import ./calendar
 import ./coach
 import ./controls { Control }
 import ./dashboard
+import ./picture
 import ./practice { Practice }
 import ./styles
 import ./town
@@ -36,7 +37,7 @@ fn full_screen(edit state: App) {
 
   header(state)
   forecast(state.practice)
-  ui.spacer()
+  ui.canvas((edit frame) => picture.draw(edit frame, state.practice, state.beats))
   dashboard.show(state)
   coach_line(state.practice)
   ui.label("↑↓ choose  ←→ set  space pause  +- speed  q quit", style: styles.faint)

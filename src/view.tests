@@ -89,3 +89,38 @@ test "in a window that's too small, the plant waits and q still quits" {
   desk.press("q")
   expect desk.session.has_quit()
 }
+
+test "the tanks move while the plant runs, and hold still while it's paused" {
+  var desk = Desk.new()
+  expect desk.shows(["Aeration 2,687 mg/L", "water rises 0.8 m/h", "5,833┃", "◂", "><°>"])
+
+  before = copy desk.screen
+  desk.wait_beats(1)
+  expect desk.screen.lines()[5] != before.lines()[5]
+
+  desk.press(" ")
+  paused = copy desk.screen
+  desk.wait_beats(5)
+  expect desk.screen == paused
+}
+
+test "with the air and the return pump off, the bubbles and the arrows stop" {
+  var desk = Desk.new()
+  expect desk.screen.lines()[4..14].any(line => line.contains("O"))
+
+  desk.press("a".repeat(10) + "r".repeat(5))
+  expect not desk.screen.lines()[4..14].any(line => line.contains("O"))
+  expect not desk.shows(["◂"])
+}
+
+test "in a neglected storm, sludge is seen to rise and pour over the rim" {
+  var desk = Desk.new()
+  while not desk.state.practice.reading().is_alarming(:clarity) { desk.state.practice.run(1) }
+  desk.press("")
+  expect desk.shows(["storm now", "▓▓▓", "><x>"]) and desk.screen.lines()[4].contains("↑")
+}
+
+test "the screen can be drawn at any size" (columns: u8, rows: u8) {
+  desk = Desk.new((columns, rows))
+  expect desk.shows(["Settling"]) == (columns >= 80 and rows >= 24)
+}
