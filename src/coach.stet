@@ -84,10 +84,8 @@ pub fn advise(practice: Practice) -> Advice {
 
   // Clean water comes before the power bill.
   is_overfed = plant.aeration.waste > F64(report.permit_waste - 3)
-  if set.air < controls.top_notch {
-    if plant.aeration.oxygen < low_oxygen { return :choking }
-    if is_overfed and plant.aeration.oxygen < high_oxygen { return :feasting }
-  }
+  has_air_left = set.air < controls.top_notch
+  if has_air_left and plant.aeration.oxygen < low_oxygen { return :choking }
 
   storm = town.next_storm(practice.seed, practice.now)
   is_wet = storm.strength is not :shower and practice.now >= storm.start - hour
@@ -97,6 +95,7 @@ pub fn advise(practice: Practice) -> Advice {
     if settled_percent > (if is_overfed { 18 } else { 30 }) { return :sludge_piling }
   }
 
+  if has_air_left and is_overfed and plant.aeration.oxygen < high_oxygen { return :feasting }
   if discard_advice(practice) is some(advice) { return advice }
   if plant.aeration.oxygen > high_oxygen and set.air > 0 and not is_overfed { return :spare_air }
   if not is_wet and not is_overfed and settled_percent < 20 and set.return_pump > dry_return_notch {

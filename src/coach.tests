@@ -78,3 +78,9 @@ test "the coach never asks for a turn that a control can't make" (
     }
   }
 }
+
+test "when a storm has flushed out the microbes, the coach asks for the pump before the air" {
+  var practice = Practice.new(1)
+  practice.run(town.next_storm(1, 0).start + 3 * hour - practice.now)
+  expect practice.plant.aeration.waste > 25.0 and advise(practice) == :storm_pumping
+}
