@@ -1,4 +1,5 @@
 // The state of the interface, and what the trainee can do to it.
+import ./calendar { hour }
 import ./controls { Control, Turn }
 import ./practice { Practice }
 import ./town { Seed }
@@ -13,8 +14,18 @@ pub table Speed | minutes_a_beat: Size | title: Str {
   fastest       | 24                   | "4 h/s"
 }
 
+pub type Page = plant | trends
+
+pub table Zoom | minutes_a_column: Int | minutes_a_tick: Int {
+  hours        | 15                    | 3 * hour
+  days         | hour                  | 12 * hour
+  weeks        | 4 * hour              | 24 * hour
+}
+
 pub data App {
   practice: Practice,
+  page: Page = :plant,
+  zoom: Zoom = :hours,
   selected: Control = :air,
   speed: Speed = :usual,
   is_paused: Bool = false,
@@ -35,6 +46,10 @@ pub fn App.turn(edit self, control: Control, turn: Turn) {
   @selected = control
   @practice.turn(control, turn)
 }
+
+pub fn App.next_page(edit self) { @page = Page.all[(Int(@page) + 1) % Page.all.size] }
+
+pub fn App.next_zoom(edit self) { @zoom = Zoom.all[(Int(@zoom) + 1) % Zoom.all.size] }
 
 // These two stop at the ends of their lists.
 pub fn App.move_selection(edit self, by: Int) {

@@ -2,10 +2,13 @@
 import extra/term_ui as ui
 import extra/tui { Run }
 import ./app { App }
+import ./calendar
 import ./controls { Control }
 import ./gauges { Gauge, Reading }
+import ./history { History }
 import ./report { Report }
 import ./styles
+import ./trends
 
 const main_gauges: [Gauge] = [:oxygen, :microbes, :waste_out, :clarity]
 
@@ -17,7 +20,10 @@ pub fn show(state: App) {
       power(state)
     })
 
-    ui.column(width: :fill, () => for gauge in main_gauges { gauge_line(gauge, reading) })
+    ui.column(
+      width: :fill,
+      () => for gauge in main_gauges { gauge_line(gauge, reading, state.practice.history) },
+    )
   })
 
   shift_line("This shift", state.practice.shift)
@@ -61,12 +67,15 @@ fn power(state: App) {
 
 fn kilowatts(watts: Int) -> Text { "{(F64(watts) / 1000.0).to_fixed(1)} kW" }
 
-fn gauge_line(gauge: Gauge, reading: Reading) {
+fn gauge_line(gauge: Gauge, reading: Reading, past: History) {
   style = if reading.is_alarming(gauge) { styles.alarm } else { styles.strong }
-  ui.styled_text(
-    [Run { text: gauge.title.pad_end(10) }, Run { text: reading.text(gauge).pad_end(10), style }],
-    wraps: false,
-  )
+  ui.row(height: :fixed(1), () => {
+    ui.label(gauge.title, width: :fixed(10))
+    ui.label(reading.text(gauge), style: style, width: :fixed(10))
+    ui.canvas((edit frame) => {
+      trends.draw_chart(edit frame, gauge, past.columns(gauge, calendar.hour, frame.columns), 0, 1)
+    })
+  })
 }
 
 fn shift_line(title: Str, shift: Report) {

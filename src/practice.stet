@@ -2,6 +2,7 @@
 import ./calendar { Time, hour }
 import ./controls { Control, Controls, Turn }
 import ./gauges { Reading }
+import ./history { History }
 import ./plant { Plant, Sewage }
 import ./report { Meters, Report }
 import ./settling { Flows }
@@ -15,6 +16,7 @@ pub type Practice {
   // The shift that's under way, and the finished ones from the first on.
   pub readonly shift: Report,
   pub readonly reports: List<Report> = [],
+  pub readonly history: History = History.new(),
 }
   // Each shift opens with what the one before closed with, and the latest closes with what's in the
   // tanks.
@@ -61,6 +63,8 @@ pub fn Practice.reading(self) -> Reading {
 fn Practice.liters_out_a_minute(self) -> Int { @flows().over_rim / hour }
 
 pub fn Practice.run_minute(edit self) {
+  if @now % history.interval == 0 { @history.add(@now, @reading()) }
+
   sewage = @sewage()
   liters_out = @liters_out_a_minute()
   entries = @plant.run_minute(sewage, @controls)

@@ -10,6 +10,7 @@ import ./picture
 import ./practice { Practice }
 import ./styles
 import ./town
+import ./trends
 
 const min_columns = 80
 const min_rows = 24
@@ -33,14 +34,34 @@ pub fn show(edit state: App) {
 fn full_screen(edit state: App) {
   if not state.is_paused and ui.every("beat", app.beat) { state.run_beat() }
   clock_keys(edit state)
-  control_keys(edit state)
+  if ui.is_pressed(:tab) { state.next_page() }
 
   header(state)
   forecast(state.practice)
+  match state.page {
+    :plant => plant_page(edit state)
+    :trends => trends_page(edit state)
+  }
+
+  coach_line(state.practice)
+  ui.label("{page_keys(state.page)}  space pause  +- speed  q quit", style: styles.faint)
+}
+
+table page_keys(page: app.Page) -> Str {
+  :plant  => "↑↓ choose  ←→ set  tab trends"
+  :trends => "↑↓←→ set  z zoom  tab plant"
+}
+
+fn plant_page(edit state: App) {
+  control_keys(edit state)
   ui.canvas((edit frame) => picture.draw(edit frame, state.practice, state.beats))
   dashboard.show(state)
-  coach_line(state.practice)
-  ui.label("↑↓ choose  ←→ set  space pause  +- speed  q quit", style: styles.faint)
+}
+
+fn trends_page(edit state: App) {
+  control_keys(edit state)
+  if ui.is_pressed(:char('z')) { state.next_zoom() }
+  ui.canvas((edit frame) => trends.draw(edit frame, state))
 }
 
 fn clock_keys(edit state: App) {

@@ -124,3 +124,20 @@ test "the screen can be drawn at any size" (columns: u8, rows: u8) {
   desk = Desk.new((columns, rows))
   expect desk.shows(["Settling"]) == (columns >= 80 and rows >= 24)
 }
+
+test "the trends page charts a change of air, and the oxygen's answer below it" {
+  var desk = Desk.new()
+  desk.state.practice.run(hour)
+  desk.press("\t" + "a".repeat(10))
+  desk.state.practice.run(hour)
+  desk.press("")
+
+  // Each chart has two rows, and these are the lower ones.
+  lines = desk.screen.lines()
+  expect lines[4].starts_with("▸ Air") and lines[5].ends_with(" ████▁▁▁▁")
+  expect lines[6].starts_with("  Oxygen") and lines[7].ends_with("▁▁▁")
+  expect desk.shows(["15 min a column", "╵06:00"])
+
+  desk.press("z")
+  expect desk.shows(["1 h a column"]) and desk.screen.lines()[5].ends_with(" █▁")
+}

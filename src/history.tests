@@ -1,0 +1,38 @@
+import ./controls { Controls }
+
+// A history of these clarities, of which the first was read at `start`.
+fn history_of(start: Time, clarities: [Int]) -> History {
+  var history = History.new()
+  for at, clarity in clarities {
+    reading = Reading {
+      controls: Controls {},
+      sewage_flow: 0,
+      oxygen: 0.0,
+      settled_grams: 0,
+      microbe_grams: 0,
+      waste_out: 0.0,
+      clarity,
+    }
+
+    history.add(start + at * interval, reading)
+  }
+
+  history
+}
+
+test "columns begin on the hour, and a brief alarm isn't averaged away" {
+  history = history_of(45, [100, 200, 200, 200, 40, 80, 100])
+  expect history.columns(:clarity, 60, 9) == [
+    Column { start: 0, value: 100.0, is_alarming: false },
+    Column { start: 60, value: 160.0, is_alarming: true },
+    Column { start: 120, value: 90.0, is_alarming: false },
+  ]
+  expect history.columns(:clarity, 60, 2).map(column => column.start) == [60, 120]
+}
+
+test "the last fortnight is kept" {
+  columns = history_of(0, List.filled(20 * 96, 100)).columns(:clarity, day, 99)
+  expect columns.size == 14 and columns[0].start == 6 * day
+}
+
+expect History.new().columns(:clarity, 60, 9).is_empty()
