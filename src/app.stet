@@ -14,7 +14,7 @@ pub table Speed | minutes_a_beat: Size | title: Str {
   fastest       | 24                   | "4 h/s"
 }
 
-pub type Page = plant | trends
+pub type Page = plant | trends | reports
 
 pub table Zoom | minutes_a_column: Int | minutes_a_tick: Int {
   hours        | 15                    | 3 * hour
@@ -30,6 +30,8 @@ pub data App {
   speed: Speed = :usual,
   is_paused: Bool = false,
   beats: Size = 0,
+  // With none, the reports page follows the latest shift.
+  earlier_report: Size? = none,
 }
 
 pub fn App.new(seed: Seed) -> App { App { practice: Practice.new(seed) } }
@@ -50,6 +52,13 @@ pub fn App.turn(edit self, control: Control, turn: Turn) {
 pub fn App.next_page(edit self) { @page = Page.all[(Int(@page) + 1) % Page.all.size] }
 
 pub fn App.next_zoom(edit self) { @zoom = Zoom.all[(Int(@zoom) + 1) % Zoom.all.size] }
+
+// The position of the report to show, if any shift has finished.
+pub fn App.chosen_report(self) -> Size? { @earlier_report else Size.of(@practice.reports.size - 1) }
+
+pub fn App.choose_report(edit self, at: Size) {
+  @earlier_report = if at < @practice.reports.size - 1 { at } else { none }
+}
 
 // These two stop at the ends of their lists.
 pub fn App.move_selection(edit self, by: Int) {

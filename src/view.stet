@@ -6,6 +6,7 @@ import ./calendar
 import ./coach
 import ./controls { Control }
 import ./dashboard
+import ./logbook
 import ./picture
 import ./practice { Practice }
 import ./styles
@@ -41,6 +42,7 @@ fn full_screen(edit state: App) {
   match state.page {
     :plant => plant_page(edit state)
     :trends => trends_page(edit state)
+    :reports => logbook.show(edit state)
   }
 
   coach_line(state.practice)
@@ -48,8 +50,9 @@ fn full_screen(edit state: App) {
 }
 
 table page_keys(page: app.Page) -> Str {
-  :plant  => "↑↓ choose  ←→ set  tab trends"
-  :trends => "↑↓←→ set  z zoom  tab plant"
+  :plant   => "↑↓ choose  ←→ set  tab trends"
+  :trends  => "↑↓←→ set  z zoom  tab reports"
+  :reports => "↑↓ choose  tab plant"
 }
 
 fn plant_page(edit state: App) {

@@ -141,3 +141,47 @@ test "the trends page charts a change of air, and the oxygen's answer below it" 
   desk.press("z")
   expect desk.shows(["1 h a column"]) and desk.screen.lines()[5].ends_with(" █▁")
 }
+
+test "the reports page follows the latest shift, unless an earlier one is chosen" {
+  var desk = Desk.new()
+  desk.press("\t\t")
+  expect desk.shows(["The first report is filed"])
+
+  desk.state.practice.run(16 * hour)
+  desk.press("")
+  expect desk.shows(["╭ Day 1 Mon evening ─", "2/2 shifts met the permit, 2 within budget"])
+
+  desk.press(up)
+  desk.state.practice.run(8 * hour)
+  desk.press("")
+  expect desk.shows(["╭ Day 1 Mon morning ─", "3/3 shifts met the permit, 2 within budget"])
+
+  desk.press("{down}{down}")
+  desk.state.practice.run(8 * hour)
+  desk.press("")
+  expect desk.shows(["╭ Day 2 Tue morning ─"])
+
+  desk.press("\t")
+  expect desk.shows(["Aeration"])
+}
+
+// The grams on the line of the ledger that has this name.
+fn Desk.ledger_grams(self, name: Str) -> Int? {
+  rest = try @screen.cut_text(name).1
+  rest.cut_text(" kg").0.trim().replace(",", "").replace(".", "").to_int()
+}
+
+test "the figures on the screen are the report's own, each under its name" {
+  var desk = Desk.new()
+  desk.state.practice.run(64 * hour)
+  desk.press("\t\t")
+
+  shift = desk.state.practice.reports[7]
+  expect desk.ledger_grams("Microbes before") == shift.opening_mass
+  expect desk.ledger_grams("+ grown") == shift.ledger.grown
+  expect desk.ledger_grams("- decayed") == shift.ledger.decayed
+  expect desk.ledger_grams("- discarded") == shift.ledger.discarded
+  expect desk.ledger_grams("- over the rim") == shift.ledger.overflowed
+  expect desk.ledger_grams("= Microbes after") == shift.closing_mass
+  expect desk.shows(["Clarity    {shift.clarity()} cm", "Power      240 kWh", "too many microbes"])
+}

@@ -1,0 +1,115 @@
+// The finished shifts: a row for each, and the chosen one's report in full.
+import extra/term_ui as ui
+import extra/tui { Run }
+import ./app { App }
+import ./calendar
+import ./microbes
+import ./report { Report }
+import ./styles
+
+table Heading | title: Str     | width: Size {
+  shift       | "Shift"        | 20
+  clarity     | "Clarity"      | 7
+  waste       | "Waste out"    | 10
+  power       | "Power"        | 9
+  lost        | "Over the rim" | 14
+  verdict     | "Verdict"      | 8
+}
+
+fn cell(shift: Report, heading: Heading) -> Text {
+  match heading {
+    :shift => title(shift)
+    :clarity => "{shift.clarity()} cm"
+    :waste => "{shift.waste_out()} mg/L"
+    :power => "{shift.kilowatt_hours()} kWh"
+    :lost => "{kilograms(shift.ledger.overflowed)} kg"
+    :verdict => shift.verdict().name
+  }
+}
+
+fn title(shift: Report) -> Text {
+  "Day {calendar.day_number(shift.start)} {calendar.weekday(shift.start)} {shift.name()}"
+}
+
+// This keeps every gram, so that a report's figures add up as they're shown.
+fn kilograms(grams: microbes.Grams) -> Text {
+  "{(grams / 1000).with_commas()}.{(grams % 1000).zero_pad(3)}"
+}
+
+// All of the finished shifts in a line.
+pub fn tally(reports: [Report]) -> Text {
+  met = reports.count(shift => shift.verdict().meets_permit)
+  good = reports.count(shift => shift.verdict() is :good)
+  energy = reports.sum(shift => shift.kilowatt_hours()).with_commas()
+  lost = (reports.sum(shift => shift.ledger.overflowed) / 1000).with_commas()
+  "{met}/{reports.size} shifts met the permit, {good} within budget · {energy} kWh · {lost} kg lost"
+}
+
+pub fn show(edit state: App) {
+  chosen = state.chosen_report() else {
+    ui.text("\nThe first report is filed when this shift ends.")
+    return ui.spacer()
+  }
+
+  state.choose_report(shift_table(state.practice.reports, chosen))
+  full_report(state.practice.reports[chosen])
+  ui.label(tally(state.practice.reports), style: styles.strong)
+}
+
+fn align(heading: Heading) -> ui.Align {
+  if heading is :shift { :left } else { :right }
+}
+
+// Returns the row that's chosen now.
+fn shift_table(reports: [Report], chosen: Size) -> Size {
+  columns = Heading.all.map(heading => {
+    ui.TableColumn { title: heading.title, width: :fixed(heading.width), align: align(heading) }
+  })
+
+  ui.table_list("shifts", columns, reports.size, chosen, (row, column) => {
+    (shift, heading) = (reports[row], Heading.all[column])
+    style = if heading is :verdict { styles.of_verdict(shift.verdict()) } else { styles.plain }
+    ui.label(cell(shift, heading), style: style, align: align(heading))
+  })
+}
+
+fn full_report(shift: Report) {
+  ui.panel(title(shift), height: :fit, padding: (1, 0), () => ui.row(gap: 3, () => {
+    ui.column(width: :fixed(31), () => {
+      ledger_line("  Microbes before", shift.opening_mass)
+      ledger_line("+ grown", shift.ledger.grown)
+      ledger_line("- decayed", shift.ledger.decayed)
+      ledger_line("- discarded", shift.ledger.discarded)
+      ledger_line("- over the rim", shift.ledger.overflowed)
+      ledger_line("= Microbes after", shift.closing_mass)
+    })
+
+    ui.column(width: :fill, () => {
+      measure("Treated", "{(shift.liters_out / 1000).with_commas()} m³", "")
+      measure("Clarity", cell(shift, :clarity), "at least {report.permit_clarity}")
+      measure("Waste out", cell(shift, :waste), "at most {report.permit_waste}")
+      measure("Power", cell(shift, :power), "budget {shift.budget_kilowatt_hours()}")
+      ui.label("")
+      ui.label(shift.verdict().meaning, style: styles.of_verdict(shift.verdict()))
+    })
+  }))
+}
+
+fn ledger_line(name: Str, grams: microbes.Grams) {
+  ui.label("{name.pad_end(17)}{kilograms(grams).pad_start(11)} kg")
+}
+
+fn measure(name: Str, value: Str, limit: Str) {
+  ui.styled_text(
+    [
+      Run { text: "{name.pad_end(11)}{value.pad_end(11)}" },
+      Run { text: limit, style: styles.faint },
+    ],
+    wraps: false,
+  )
+}
+
+test kilograms {
+  7         => "0.007"
+  5_033_040 => "5,033.040"
+}
