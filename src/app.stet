@@ -15,6 +15,7 @@ pub table Speed | minutes_a_beat: Size | title: Str {
 }
 
 pub type Page = plant | trends | reports
+pub type Dialog = briefing | restart
 
 pub table Zoom | minutes_a_column: Int | minutes_a_tick: Int {
   hours        | 15                    | 3 * hour
@@ -25,6 +26,7 @@ pub table Zoom | minutes_a_column: Int | minutes_a_tick: Int {
 pub data App {
   practice: Practice,
   page: Page = :plant,
+  dialog: Dialog? = :briefing,
   zoom: Zoom = :hours,
   selected: Control = :air,
   speed: Speed = :usual,
@@ -36,10 +38,14 @@ pub data App {
 
 pub fn App.new(seed: Seed) -> App { App { practice: Practice.new(seed) } }
 
-pub fn App.run_beat(edit self) {
-  claim if old @is_paused { identical(self, old self) }
+pub fn App.restart(edit self) { self = App { ..App.new(@practice.seed), dialog: none } }
 
-  if @is_paused { return }
+pub fn App.is_running(self) -> Bool { not @is_paused and @dialog is none }
+
+pub fn App.run_beat(edit self) {
+  claim if old @is_paused or old @dialog is not none { identical(self, old self) }
+
+  if not @is_running() { return }
   @beats += 1
   @practice.run(@speed.minutes_a_beat)
 }

@@ -7,6 +7,7 @@ import screen_io { ScreenIo }
 import terminal
 import extra/term_ui as ui
 import ./app { App }
+import ./logbook
 import ./town
 import ./view
 
@@ -39,6 +40,9 @@ fn main() -> u8 {
   ending = run_on_screen(edit app) catch e {
     return io.report(1, "hungry-tank: can't use the terminal: {e}")
   }
+
+  reports = app.practice.reports
+  if not reports.is_empty() { Console.print(logbook.tally(reports)) }
 
   match ending {
     :quit => 0

@@ -2,6 +2,7 @@
 import sockets { FakeSignals }
 import system { FakeEnv, FakeLog, FakeStdin, FakeStdout }
 import unix { FakeTerminal }
+import ./calendar
 
 with Env = FakeEnv.new(),
   Log = FakeLog.new(),
@@ -13,10 +14,32 @@ with Env = FakeEnv.new(),
 test "q quits, and the terminal is put back" {
   // If the q were lost, the program would rightly keep running.
   run_as_written()
-  Stdin.after(1s, "+")
+  Stdin.after(1s, "\r")
   Stdin.after(2s, "q")
   expect main() == 0 and Terminal.mode is :normal
   expect Stdout.out.contains("The Hungry Treatment Tank")
+}
+
+test "the finished shifts are summed up at the end" {
+  run_as_written()
+  Stdin.after(1s, "\r++")
+  Stdin.after(3550ms, "q")
+  expect main() == 0
+  expect Stdout.out.ends_with("1/1 shifts met the permit, 1 within budget · 240 kWh · 9 kg lost\n")
+}
+
+test "--seed chooses the weather" {
+  run_as_written()
+  Env.arguments = ["--seed", "9"]
+  Stdin.after(1s, "q")
+  forecast = town.storm_forecast(9, calendar.opening_time)
+  expect forecast != town.storm_forecast(1, calendar.opening_time)
+  expect main() == 0 and Stdout.out.contains(forecast)
+}
+
+test "a seed that's out of range is refused" {
+  Env.arguments = ["--seed", each("-1", "4294967296", "rain")]
+  expect main() == 2
 }
 
 test "Ctrl-C isn't a success" {

@@ -6,6 +6,7 @@ import ./calendar
 import ./coach
 import ./controls { Control }
 import ./dashboard
+import ./dialogs
 import ./logbook
 import ./picture
 import ./practice { Practice }
@@ -33,9 +34,11 @@ pub fn show(edit state: App) {
 }
 
 fn full_screen(edit state: App) {
-  if not state.is_paused and ui.every("beat", app.beat) { state.run_beat() }
+  if state.is_running() and ui.every("beat", app.beat) { state.run_beat() }
   clock_keys(edit state)
   if ui.is_pressed(:tab) { state.next_page() }
+  if ui.is_pressed(:char('?')) { state.dialog = :briefing }
+  if ui.is_pressed(:char('n')) { state.dialog = :restart }
 
   header(state)
   forecast(state.practice)
@@ -46,7 +49,8 @@ fn full_screen(edit state: App) {
   }
 
   coach_line(state.practice)
-  ui.label("{page_keys(state.page)}  space pause  +- speed  q quit", style: styles.faint)
+  ui.label("{page_keys(state.page)}  space pause  +- speed  ? help  q quit", style: styles.faint)
+  dialogs.show(edit state)
 }
 
 table page_keys(page: app.Page) -> Str {
@@ -102,7 +106,7 @@ fn header(state: App) {
       style: styles.strong,
     )
     ui.label("{state.practice.shift.name()} shift", width: :fixed(13))
-    if state.is_paused {
+    if not state.is_running() {
       ui.label("PAUSED", style: styles.notice, align: :right, width: :fixed(8))
     } else {
       ui.label(state.speed.title, align: :right, width: :fixed(8))

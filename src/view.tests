@@ -4,9 +4,15 @@ import ./controls { Controls }
 // A trainee at a terminal, with no real terminal or clock.
 type Desk { state: App, session: ui.Session, screen: Text = "" }
 
-fn Desk.new(size: (Int, Int) = (80, 24)) -> Desk {
+fn Desk.at_briefing(size: (Int, Int) = (80, 24)) -> Desk {
   var desk = Desk { state: App.new(1), session: ui.Session.new(size) }
   desk.press("")
+  desk
+}
+
+fn Desk.new(size: (Int, Int) = (80, 24)) -> Desk {
+  var desk = Desk.at_briefing(size)
+  desk.press("\r")
   desk
 }
 
@@ -184,4 +190,45 @@ test "the figures on the screen are the report's own, each under its name" {
   expect desk.ledger_grams("- over the rim") == shift.ledger.overflowed
   expect desk.ledger_grams("= Microbes after") == shift.closing_mass
   expect desk.shows(["Clarity    {shift.clarity()} cm", "Power      240 kWh", "too many microbes"])
+}
+
+test "the plant waits during the briefing, which fits on the smallest screen" {
+  var desk = Desk.at_briefing()
+  desk.press("A")
+  desk.wait_beats(5)
+  expect desk.shows(["Microbes eat", "Press Enter"]) and desk.state.practice == Practice.new(1)
+
+  desk.press("\r")
+  desk.wait_beats(5)
+  desk.press("?")
+  desk.wait_beats(5)
+  expect desk.shows(["Your job", "Mon 06:10"])
+}
+
+test "starting again asks first, and brings back the same weather" {
+  var desk = Desk.new()
+  desk.state = App { ..App.new(7), dialog: none }
+  desk.press("AA")
+  desk.wait_beats(5)
+  desk.press("nn")
+  expect desk.shows(["Mon 06:10", "60 %"]) and not desk.shows(["Start again?"])
+
+  desk.press("ny")
+  expect desk.state.practice == Practice.new(7) and desk.state.is_running()
+}
+
+type Choices = List<(u8, u8)> where it.size <= 40
+
+test "any keys, at any time, leave a whole screen that q quits" (choices: Choices) {
+  var desk = Desk.new()
+  for (choice, minutes) in choices {
+    events = desk.session.active_events().filter(event => event != :key(:char('q'), :plain))
+    desk.session.send_event(events[Int(choice) % events.size])
+    desk.state.practice.run(Int(minutes) * 4)
+    desk.wait_beats(1)
+    expect desk.shows(["The Hungry Treatment Tank", "q quit"]) and not desk.shows(["…"])
+  }
+
+  desk.press("q")
+  expect desk.session.has_quit()
 }

@@ -1,6 +1,5 @@
 // Types into the built program, PROGRAM, on a terminal of its own, and checks what it draws.
-//
-// Keep this to starting, a key or two and quitting. Test whole screens with a ui.Session.
+// It works one shift, and opens its report.
 import exec
 import net
 import settings
@@ -28,9 +27,15 @@ fn main() {
   :started(child) = exec.start(program, options) else panic("it didn't start")
   terminal = Exec.stream(child, :input) else panic("it has no terminal")
   var screen = tui.Pane.new(80, 24, 0)
+  wait_for(terminal, edit screen, "Press Enter")
+  terminal.add("\r".bytes)
   wait_for(terminal, edit screen, "50 %")
   terminal.add("A".bytes)
   wait_for(terminal, edit screen, "55 %")
+  terminal.add("++".bytes)
+  wait_for(terminal, edit screen, "evening shift")
+  terminal.add("\t\t".bytes)
+  wait_for(terminal, edit screen, "Microbes after")
   terminal.add("q".bytes)
 
   // Read to the end, since it can't end while the terminal's buffer is full.

@@ -1,0 +1,61 @@
+// The briefing and the question before a restart. The plant waits while either is open.
+import extra/term_ui as ui
+import extra/tui { Run }
+import ./app { App }
+import ./report
+import ./styles
+
+pub fn show(edit state: App) {
+  if state.dialog is :briefing { briefing(edit state) }
+  if state.dialog is :restart { restart(edit state) }
+}
+
+fn briefing(edit state: App) {
+  ui.dialog("briefing", "Your job", width: :fixed(76), gap: 1, () => {
+    ui.text(
+      "Microbes eat the town's waste (*) in the bubbling tank, then sink in the settling tank to be "
+        + "pumped back. The more crowded a layer is, the slower it sinks. Where the rising water "
+        + "outruns it (↑), it heads for the rim."
+    )
+
+    ui.column(() => {
+      topic("a A  Air", "Answers in minutes. Keep oxygen at about 2 mg/L.")
+      topic("r R  Return", "Answers in hours. Raise it before the rain arrives.")
+      topic("d D  Discard", "Answers in days. Too few microbes let waste through,")
+      topic("", "and too many won't settle. Plan by the forecast.")
+    })
+
+    ui.text(
+      "Each 8-hour shift should average at least {report.permit_clarity} cm of clarity and at most "
+        + "{report.permit_waste} mg/L of waste, within its power budget."
+    )
+
+    ui.column(() => {
+      topic("Arrows", "Choose and set a control. Or type a to lower, A to raise.")
+      topic("Tab", "See the tanks, the trends or the shift reports.")
+      topic("Space + -", "Pause, or change the speed.")
+      topic("n ? q", "Start again, see this page, or quit.")
+    })
+
+    ui.label("Press Enter to take the shift.", style: styles.notice, align: :center)
+    if ui.is_pressed(:enter) or ui.is_pressed(:escape) or ui.is_pressed(:char(' ')) {
+      state.dialog = none
+    }
+
+    if ui.is_pressed(:char('q')) { ui.quit() }
+  })
+}
+
+fn topic(name: Str, text: Str) {
+  ui.styled_text([Run { text: name.pad_end(15), style: styles.accent }, Run { text }], wraps: false)
+}
+
+fn restart(edit state: App) {
+  ui.dialog("restart", "Start again?", gap: 1, () => {
+    ui.text("You'll go back to day 1 with the same weather, and your reports will be cleared.")
+    if ui.is_pressed(:char('y'), help: "start again") { state.restart() }
+    if ui.is_pressed(:escape, help: "carry on") or ui.is_pressed(:char('n')) { state.dialog = none }
+    if ui.is_pressed(:char('q')) { ui.quit() }
+    ui.key_help()
+  })
+}
