@@ -72,6 +72,12 @@ pub fn Plant.run_minute(edit self, sewage: Sewage, controls: Controls) -> Ledger
   claim @ledger == (old @ledger).plus(result) and @opening_mass == old @opening_mass
   claim if controls.discard == 0 { result.discarded == 0 }
 
+  // The ledger's overflow is the rim's: only specks, until the water outruns the top layer's floc.
+  spec rise = settling_flows(sewage, controls).rising_speed()
+  spec top = (old @settling).floc[0]
+  claim if rise <= settling.sinking_speed(top) { result.overflowed <= old @settling.specks }
+  claim if rise > settling.sinking_speed(top) and top >= 18_000 { result.overflowed > 0 }
+
   // With the return pump off, the aeration tank gains nothing but its own growth.
   claim if controls.return_pump == 0 { @aeration.microbes <= old @aeration.microbes + result.grown }
 

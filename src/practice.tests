@@ -48,3 +48,16 @@ test "the reports add up to the plant's ledger, and to all the time that has pas
   expect total == practice.plant.ledger
   expect practice.now == 6 * hour + practice.reports.size * 8 * hour + practice.shift.minutes
 }
+
+test "a season at each extreme of the controls leaves every gauge readable" {
+  var practice = Practice.new(3)
+  for control in Control.all {
+    turn = each(Turn.all)
+    for _ in 0..controls.top_notch { practice.turn(control, turn) }
+  }
+
+  practice.run(90 * day)
+  expect practice.reports.size == 270
+  expect practice.reports.all(shift => 0 <= shift.clarity() <= 240 and 0 <= shift.waste_out() < 300)
+  expect gauges.Gauge.all.all(gauge => 0.0 <= practice.reading().value(gauge) < 20_000.0)
+}

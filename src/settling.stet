@@ -164,6 +164,7 @@ pub fn SettlingTank.settle(edit self, flows: Flows) -> Outflow {
   // Nothing escapes unless the water outruns it.
   claim if result.floc_over_rim > 0 { flows.rising_speed() > sinking_speed(old @floc[0]) }
   claim if result.specks_over_rim > 0 { flows.rising_speed() > speck_speed }
+  claim result.specks_over_rim <= old @specks
 
   // What's outrun does escape, if there's enough of it for a whole gram to cross in a minute.
   claim if flows.rising_speed() > sinking_speed(old @floc[0]) and old @floc[0] >= 18_000 {
