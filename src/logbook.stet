@@ -41,7 +41,7 @@ pub fn tally(reports: [Report]) -> Text {
   met = reports.count(shift => shift.verdict().meets_permit)
   good = reports.count(shift => shift.verdict() is :good)
   energy = reports.sum(shift => shift.kilowatt_hours()).with_commas()
-  lost = (reports.sum(shift => shift.ledger.overflowed) / 1000).with_commas()
+  lost = ((reports.sum(shift => shift.ledger.overflowed) + 500) / 1000).with_commas()
   "{met}/{reports.size} shifts met the permit, {good} within budget · {energy} kWh · {lost} kg lost"
 }
 
@@ -53,7 +53,7 @@ pub fn show(edit state: App) {
 
   state.choose_report(shift_table(state.practice.reports, chosen))
   full_report(state.practice.reports[chosen])
-  ui.label(tally(state.practice.reports), style: styles.strong)
+  ui.text(tally(state.practice.reports), style: styles.strong)
 }
 
 fn align(heading: Heading) -> ui.Align {

@@ -25,7 +25,7 @@ test "the finished shifts are summed up at the end" {
   Stdin.after(1s, "\r++")
   Stdin.after(3550ms, "q")
   expect main() == 0
-  expect Stdout.out.ends_with("1/1 shifts met the permit, 1 within budget · 240 kWh · 9 kg lost\n")
+  expect Stdout.out.ends_with("1/1 shifts met the permit, 1 within budget · 240 kWh · 10 kg lost\n")
 }
 
 test "--seed chooses the weather" {

@@ -232,3 +232,10 @@ test "any keys, at any time, leave a whole screen that q quits" (choices: Choice
   desk.press("q")
   expect desk.session.has_quit()
 }
+
+test "a year's reports still fit on the smallest screen" {
+  var desk = Desk.new()
+  desk.state.practice.run(365 * calendar.day)
+  desk.press("\t\t")
+  expect desk.shows(["Day 365 Mon night", "/1095 shifts", "262,800 kWh"]) and not desk.shows(["…"])
+}
