@@ -17,3 +17,22 @@
    for me, and the forecast doesn't lie.
 7. Paying attention pays. A plant that's left alone gets into trouble in storms and after holidays,
    and one that's looked after comes through.
+
+## Other rules
+- A practice starts on a Monday at 06:00 and has no end. Nothing is saved. Quitting prints a line
+  that sums up the finished shifts.
+- Every four days bring one shower, storm or cloudburst, and the first is always a storm. The return
+  pump can handle a storm. A cloudburst can also need the population thinned beforehand.
+- Every other weekend, from the first, is a holiday from Saturday to Monday, with 30% of the usual
+  waste. The Tuesday after it has 118%.
+- A small share of microbes fail to clump, and sink at only 0.3 m/h, so an ordinary flow carries some
+  over the rim. There are more when the microbes are starved, short of oxygen, or torn by air above 60%.
+- Between two layers, floc sinks at the speed of the more crowded one.
+- Microbes decay in both tanks, and up to three times as fast in an aeration tank with no oxygen.
+  Decay is rounded to a gram a minute, so a well-aired tank or a layer with under 12 kg doesn't decay,
+  and nor do the specks in the settling tank.
+- A shift is `cloudy` if it misses the clarity limit, else `dirty` if it misses the waste limit, else
+  `costly` if it's over its power budget, and else `good`. It's judged on the whole numbers shown.
+- The power budget follows the sewage: 8 kW, plus 0.35 kWh a kilogram of waste, plus 0.04 kWh a m³.
+- The controls work on the tanks' page and the trends page. The trends go back a fortnight.
+- The plant waits while the window is too small to show it.
