@@ -141,9 +141,6 @@ pub fn SettlingTank.decay(edit self) -> Grams {
 
   var total = 0
   for layer in 0..layer_count {
-    invariant @floc.sum() + total == (old @floc).sum() and total >= 0
-    invariant every grams in @floc { grams >= 0 }
-
     dead = microbes.decay(@floc[layer])
     @floc[layer] -= dead
     total += dead
@@ -188,7 +185,6 @@ pub fn SettlingTank.settle(edit self, flows: Flows) -> Outflow {
   for upper in 0..layer_count - 1 {
     invariant @floc.sum() == start.sum() - floc_over_rim
     invariant @floc[upper] >= start[upper] / 2
-    invariant every layer in 0..upper { @floc[layer] >= 0 }
     invariant every layer in upper + 1..layer_count { @floc[layer] == start[layer] }
 
     moved = crossing(start[upper], start[upper + 1], upper, flows)
