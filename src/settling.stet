@@ -4,7 +4,6 @@
 // Masses are whole grams, flows are liters an hour, speeds are millimeters an hour, and crowding is
 // milligrams a liter, which is the same as grams a cubic meter.
 
-import arrays
 import ./microbes { Grams }
 
 // Layer 0 is at the rim.
@@ -106,8 +105,10 @@ pub type SettlingTank { pub readonly floc: [Int; layer_count], pub readonly spec
   claim @specks >= 0
   claim every grams in @floc { grams >= 0 }
 
-pub fn SettlingTank.new(floc: [Grams; layer_count], specks: Grams) -> SettlingTank {
-  SettlingTank { floc: arrays.map(floc, grams => Int(grams)), specks }
+pub fn SettlingTank.new(floc: [Int; layer_count], specks: Grams) -> SettlingTank {
+  require floc.all(grams => grams >= 0)
+
+  SettlingTank { floc, specks }
 }
 
 // This is `mass` for claims, whose sums can't overflow.
