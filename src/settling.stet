@@ -80,11 +80,65 @@ proof fn less_room_is_slower(less: Int, more: Int, power: Int) {
   if power > 0 { less_room_is_slower(less, more, power - 1) }
 }
 
+// What follows, as far as `carried`, says for the claims how much crosses each level in a minute.
+// It's kept apart from the code that moves the floc, so that one slip can't change both.
+
+// The grams that leave a layer at this speed: the share of its depth that they cover in a minute.
+spec fn swept(grams: Int, speed: Int) -> Int { grams * max(speed, 0) / (60 * layer_depth_mm) }
+
+// The speed of a flow that's spread over the whole tank.
+spec fn water_speed(flow: Int) -> Int { flow / area_m2 }
+
+// How fast the water moves down through a level. Level 0 is the rim, and level n is the top of
+// layer n.
+spec fn Flows.current_at(self, level: Int) -> Int {
+  if level <= feed_layer { -water_speed(@over_rim) } else { water_speed(@returned + @discarded) }
+}
+
+// The grams that pass down between two layers, in water that moves down at `current`.
+spec fn passing(upper: Grams, lower: Grams, current: Int) -> Int {
+  speed = min(sinking_speed(upper), sinking_speed(lower)) + current
+  swept(upper, speed) - swept(lower, -speed)
+}
+
+pub spec fn SettlingTank.floc_escaping(self, flows: Flows) -> Int {
+  swept(@floc[0], water_speed(flows.over_rim) - sinking_speed(@floc[0]))
+}
+
+pub spec fn SettlingTank.specks_escaping(self, flows: Flows) -> Int {
+  swept(@specks / feed_layer, water_speed(flows.over_rim) - speck_speed)
+}
+
+spec fn SettlingTank.specks_sinking(self) -> Int { swept(@specks / feed_layer, speck_speed) }
+
+// What both pumps draw from the floor, and the discard pump's share of it.
+pub spec fn SettlingTank.pumped(self, flows: Flows) -> Int {
+  swept(@floc[layer_count - 1], water_speed(flows.returned + flows.discarded))
+}
+
+pub spec fn SettlingTank.pumped_away(self, flows: Flows) -> Int {
+  @pumped(flows) * flows.discarded / max(flows.returned + flows.discarded, 1)
+}
+
+// The floc that passes down through a level.
+spec fn SettlingTank.floc_through(self, level: Int, flows: Flows) -> Int {
+  if level <= 0 { return -@floc_escaping(flows) }
+  if level >= layer_count { return @pumped(flows) }
+  passing(@floc[level - 1], @floc[level], flows.current_at(level))
+}
+
+// What a layer holds after a minute's settling.
+spec fn SettlingTank.settled(self, layer: Layer, flows: Flows) -> Int {
+  sunk_specks = if layer == feed_layer { @specks_sinking() } else { 0 }
+  @floc[layer] + @floc_through(layer, flows) - @floc_through(layer + 1, flows) + sunk_specks
+}
+
 // The grams that leave a layer in a minute, if they move at this speed.
 fn carried(grams: Int, speed: Int) -> Int {
   proved require grams >= 0 and 0 <= speed <= layer_a_minute / 2
 
   claim 0 <= result <= grams / 2
+  claim result == swept(grams, speed)
 
   grams * speed / layer_a_minute
 }
@@ -94,10 +148,46 @@ fn carried(grams: Int, speed: Int) -> Int {
 // speed.
 fn crossing(upper: Grams, lower: Grams, boundary: Layer, flows: Flows) -> Int {
   claim -(lower / 2) <= result <= upper / 2
+  claim result == passing(upper, lower, flows.current_at(boundary + 1))
 
+  proof crowding_never_speeds_sinking(min(upper, lower), max(upper, lower))
   current = if boundary < feed_layer { -flows.rising_speed() } else { flows.drawdown_speed() }
   speed = sinking_speed(max(upper, lower)) + current
   if speed >= 0 { carried(upper, speed) } else { -carried(lower, -speed) }
+}
+
+// Of the floc that really moves, a more crowded layer never sends down a greater share of what it
+// holds. The 1 is for rounding to a gram.
+pub proof fn crowding_never_sends_more_down(thin: Grams, thick: Grams, lower: Grams, current: Int) {
+  require thin <= thick
+
+  spec from_thin = max(passing(thin, lower, current), 0)
+  claim passing(thick, lower, current) * thin <= (from_thin + 1) * thick
+
+  crowding_never_speeds_sinking(thin, thick)
+  slow = min(sinking_speed(thick), sinking_speed(lower)) + current
+  fast = min(sinking_speed(thin), sinking_speed(lower)) + current
+  slower_sweeps_a_smaller_share(thin, thick, slow, fast)
+}
+
+proof fn slower_sweeps_a_smaller_share(thin: Grams, thick: Grams, slow: Int, fast: Int) {
+  require slow <= fast
+
+  claim swept(thick, slow) * thin <= (swept(thin, fast) + 1) * thick
+
+  prove swept(thick, slow) * layer_a_minute <= thick * max(fast, 0)
+  prove thin * max(fast, 0) <= (swept(thin, fast) + 1) * layer_a_minute
+  prove swept(thick, slow) * layer_a_minute * thin <= thick * max(fast, 0) * thin
+  prove thin * max(fast, 0) * thick <= (swept(thin, fast) + 1) * layer_a_minute * thick
+}
+
+// Nor does more floc ever sink into a more crowded layer.
+pub proof fn crowding_never_lets_more_in(upper: Grams, thin: Grams, thick: Grams, current: Int) {
+  require thin <= thick
+
+  claim passing(upper, thick, current) <= passing(upper, thin, current)
+
+  crowding_never_speeds_sinking(thin, thick)
 }
 
 // Specks are spread evenly through the water above the feed, so they're kept as one amount.
@@ -131,6 +221,9 @@ pub fn SettlingTank.is_outrun(self, layer: Layer, flows: Flows) -> Bool {
 
 pub fn SettlingTank.feed(edit self, floc: Grams, specks: Grams) {
   claim @held() == old @held() + floc + specks
+  claim every layer in 0..layer_count {
+    @floc[layer] == (old @floc)[layer] + if layer == feed_layer { floc } else { 0 }
+  }
 
   @floc[feed_layer] += floc
   @specks += specks
@@ -158,6 +251,14 @@ pub fn Outflow.over_rim(self) -> Grams { @floc_over_rim + @specks_over_rim }
 // Lets one minute pass.
 pub fn SettlingTank.settle(edit self, flows: Flows) -> Outflow {
   claim @held() + result.returned + result.discarded + result.over_rim() == old @held()
+
+  // Exactly this much moves, within the tank and out of it.
+  claim every layer in 0..layer_count { @floc[layer] == (old self).settled(layer, flows) }
+  claim @specks == old @specks - result.specks_over_rim - (old self).specks_sinking()
+  claim result.floc_over_rim == (old self).floc_escaping(flows)
+  claim result.specks_over_rim == (old self).specks_escaping(flows)
+  claim result.returned + result.discarded == (old self).pumped(flows)
+  claim result.discarded == (old self).pumped_away(flows)
 
   // Nothing escapes unless the water outruns it.
   claim if result.floc_over_rim > 0 { flows.rising_speed() > sinking_speed(old @floc[0]) }
@@ -187,6 +288,13 @@ pub fn SettlingTank.settle(edit self, flows: Flows) -> Outflow {
     invariant @floc.sum() == start.sum() - floc_over_rim
     invariant @floc[upper] >= start[upper] / 2
     invariant every layer in upper + 1..layer_count { @floc[layer] == start[layer] }
+    invariant @floc[upper] == start[upper] + (old self).floc_through(upper, flows)
+    invariant every layer in 0..upper {
+      @floc[layer]
+        == start[layer]
+          + (old self).floc_through(layer, flows)
+          - (old self).floc_through(layer + 1, flows)
+    }
 
     moved = crossing(start[upper], start[upper + 1], upper, flows)
     @floc[upper] -= moved

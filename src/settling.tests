@@ -70,3 +70,19 @@ test "sludge decays in every layer" {
   var tank = mixed_tank(4000)
   expect tank.decay() == 100 and tank.floc.all(grams => grams == 239_990)
 }
+
+// These are worked by hand, so they check the tank's sizes, which the claims share with the code.
+// Floc sinks at 3,006 mm/h at 2,000 mg/L, and 203 at 7,000. A layer is crossed in a minute at
+// 18,000.
+test "floc crosses the rim at the speed by which the water outruns it" {
+  (rise, lost) = each((3005, 0), (3006, 0), (3007, 6), (3906, 6000))
+  var tank = mixed_tank(2000)
+  expect tank.settle(Flows { ..still, over_rim: rise * 200 }).floc_over_rim == lost
+}
+
+test "between two layers, floc sinks at the speed of the more crowded one" {
+  (upper, lower, sunk) = each((120_000, 0, 20_040), (120_000, 420_000, 1353), (420_000, 0, 4736))
+  var tank = SettlingTank.new([0, 0, 0, 0, 0, 0, 0, 0, upper, lower], 0)
+  _ = tank.settle(still)
+  expect tank.floc[8] == upper - sunk and tank.floc[9] == lower + sunk
+}
