@@ -113,11 +113,16 @@ spec fn SettlingTank.specks_sinking(self) -> Int { swept(@specks / feed_layer, s
 
 // What both pumps draw from the floor, and the discard pump's share of it.
 pub spec fn SettlingTank.pumped(self, flows: Flows) -> Int {
-  swept(@floc[layer_count - 1], water_speed(flows.returned + flows.discarded))
+  @floc[layer_count - 1] * (flows.returned + flows.discarded) / (60 * 1000 * layer_m3)
 }
 
 pub spec fn SettlingTank.pumped_away(self, flows: Flows) -> Int {
   @pumped(flows) * flows.discarded / max(flows.returned + flows.discarded, 1)
+}
+
+// Whether this is, give or take a gram, what a minute of this flow holds of the bottom layer.
+spec fn is_pumps_due(grams: Int, flow: Int, floor_grams: Int) -> Bool {
+  (grams - floor_grams * flow / (60 * 1000 * layer_m3)).abs() <= 1
 }
 
 // The floc that passes down through a level.
@@ -277,11 +282,15 @@ pub fn SettlingTank.settle(edit self, flows: Flows) -> Outflow {
   claim if flows.returned == 0 { result.returned == 0 }
   claim if flows.discarded == 0 { result.discarded == 0 }
 
+  // Each pump takes the sludge that's in the water it moves, whatever the other is set to.
+  claim is_pumps_due(result.returned, flows.returned, old @floc[layer_count - 1])
+  claim is_pumps_due(result.discarded, flows.discarded, old @floc[layer_count - 1])
+
   // Every move is worked out from the start of the minute, so the order of the moves doesn't
   // matter.
   start = @floc
   floc_over_rim = carried(start[0], max(flows.rising_speed() - sinking_speed(start[0]), 0))
-  drawn = carried(start[layer_count - 1], flows.drawdown_speed())
+  drawn = drawn_off(start[layer_count - 1], flows)
 
   @floc[0] -= floc_over_rim
   for upper in 0..layer_count - 1 {
@@ -310,7 +319,15 @@ pub fn SettlingTank.settle(edit self, flows: Flows) -> Outflow {
   @floc[feed_layer] += specks_sunk
 
   discarded = discarded_share(drawn, flows)
+  proof pumps_share_fairly(start[layer_count - 1], flows, drawn, discarded)
   Outflow { returned: drawn - discarded, discarded, floc_over_rim, specks_over_rim }
+}
+
+// This goes by the pumps' flows, since a speed in whole millimeters is too coarse for a slow pump.
+fn drawn_off(floor_grams: Grams, flows: Flows) -> Int {
+  claim 0 <= result <= floor_grams / 2
+
+  floor_grams * (flows.returned + flows.discarded) / (layer_a_minute * area_m2)
 }
 
 // Both pumps draw from the floor, so they share its sludge in proportion to their flows.
@@ -320,4 +337,33 @@ fn discarded_share(drawn: Grams, flows: Flows) -> Int {
 
   if flows.discarded == 0 { return 0 }
   drawn * flows.discarded / (flows.returned + flows.discarded)
+}
+
+proof fn pumps_share_fairly(floor_grams: Grams, flows: Flows, drawn: Int, discarded: Int) {
+  spec both = flows.returned + flows.discarded
+
+  require drawn == floor_grams * both / (60 * 1000 * layer_m3)
+  require discarded == drawn * flows.discarded / max(both, 1)
+
+  claim is_pumps_due(discarded, flows.discarded, floor_grams)
+  claim is_pumps_due(drawn - discarded, flows.returned, floor_grams)
+
+  if both > 0 {
+    share_is_due(floor_grams, flows.discarded, both, drawn, discarded)
+    share_is_due(floor_grams, flows.returned, both, drawn, drawn - discarded)
+  }
+}
+
+// `share` is this flow's part of what's drawn, rounded either way.
+proof fn share_is_due(floor_grams: Grams, flow: Int, both: Int, drawn: Int, share: Int) {
+  spec whole = 60 * 1000 * layer_m3
+
+  require 0 <= flow <= both and both > 0 and drawn == floor_grams * both / whole
+  require (share - 1) * both < drawn * flow < (share + 1) * both
+
+  claim is_pumps_due(share, flow, floor_grams)
+
+  prove drawn * whole * flow <= floor_grams * both * flow <= (drawn + 1) * whole * flow
+  prove (share - 1) * whole * both < floor_grams * flow * both < (share + 2) * whole * both
+  prove (share - 1) * whole < floor_grams * flow < (share + 2) * whole
 }

@@ -57,6 +57,13 @@ test "the pumps take the floor's sludge in proportion to their flows" {
   expect out.returned == 11_400 and out.discarded == 600
 }
 
+test "the discard pump's lowest notch takes its full share with the return pump off" {
+  var tank = mixed_tank(6000)
+
+  // In a minute it moves 8⅓ liters.
+  expect tank.settle(Flows { ..still, discarded: 500 }).discarded == 50
+}
+
 test "floc that's fed in takes time to reach the floor" {
   var tank = mixed_tank(0)
   pumping = Flows { ..still, returned: 100_000 }
