@@ -57,6 +57,7 @@ pub data Minute { grown: Grams, decayed: Grams, floc: Grams, specks: Grams }
 // Lets one minute pass.
 pub fn AerationTank.bubble(edit self, feed: Feed, air: AirPercent) -> Minute {
   claim @microbes == old @microbes + result.grown - result.decayed - result.floc - result.specks
+  claim result.decayed == microbes.dying(old @microbes, decay_pace(@oxygen))
 
   eaten = @eat_and_breathe(feed, air)
   grown = whole_grams(eaten * F64(volume_m3) * growth_per_waste)
@@ -95,7 +96,7 @@ fn AerationTank.eat_and_breathe(edit self, feed: Feed, air: AirPercent) -> F64 {
 fn breath(oxygen: F64) -> F64 { oxygen / (half_rate_oxygen + oxygen) }
 
 // Microbes die three times as fast with no oxygen at all.
-fn decay_pace(oxygen: F64) -> microbes.DecayPace {
+pub fn decay_pace(oxygen: F64) -> microbes.DecayPace {
   pace = 100.0 + 200.0 * (1.0 - breath(oxygen)).powi(2)
   pace.to_int(100, 300) else panic("oxygen is never negative")
 }

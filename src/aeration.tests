@@ -32,6 +32,14 @@ test "without air they stop eating and die faster" {
   expect last.grown == 0 and tank.waste > 140.0 and tank.microbes < 3_400_000
 }
 
+// The ledger's claims take this as given.
+test decay_pace {
+  0.0 => 300
+  0.5 => 150
+  2.0 => 108
+  9.0 => 100
+}
+
 test "more air gives more oxygen" (air: AirPercent) {
   if air == 100 { return }
   expect after_hours(2, ordinary_feed, air).0.oxygen

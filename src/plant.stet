@@ -20,6 +20,10 @@ pub data Ledger {
 pub spec fn Ledger.gain(self) -> Int { @grown - @decayed - @discarded - @overflowed }
 
 pub fn Ledger.plus(self, other: Ledger) -> Ledger {
+  claim result.grown == @grown + other.grown and result.decayed == @decayed + other.decayed
+  claim result.discarded == @discarded + other.discarded
+  claim result.overflowed == @overflowed + other.overflowed
+
   Ledger {
     grown: @grown + other.grown,
     decayed: @decayed + other.decayed,
@@ -60,6 +64,11 @@ pub fn Plant.mass(self) -> Grams {
 }
 
 pub fn settling_flows(sewage: Sewage, controls: Controls) -> Flows {
+  // Each pump moves what it's set to, and the rest of the sewage goes over the rim.
+  claim result.returned == controls.return_pump * 20_000
+  claim result.discarded == controls.discard * 500
+  claim result.over_rim + result.discarded == sewage.flow
+
   Flows {
     over_rim: sewage.flow - controls.discard_flow(),
     returned: controls.return_flow(),
@@ -72,9 +81,18 @@ pub fn Plant.run_minute(edit self, sewage: Sewage, controls: Controls) -> Ledger
   claim @ledger == (old @ledger).plus(result) and @opening_mass == old @opening_mass
   claim if controls.discard == 0 { result.discarded == 0 }
 
+  // Each gram goes under the right entry. The Plant's own claim leaves growth as all the rest.
+  spec sludge = old @settling
+  spec water = settling_flows(sewage, controls)
+  claim result.discarded == sludge.pumped_away(water)
+  claim result.overflowed == sludge.floc_escaping(water) + sludge.specks_escaping(water)
+  claim result.decayed
+    == sludge.dying(water)
+      + microbes.dying(old @aeration.microbes, aeration.decay_pace(@aeration.oxygen))
+
   // The ledger's overflow is the rim's: only specks, until the water outruns the top layer's floc.
-  spec rise = settling_flows(sewage, controls).rising_speed()
-  spec top = (old @settling).floc[0]
+  spec rise = water.rising_speed()
+  spec top = sludge.floc[0]
   claim if rise <= settling.sinking_speed(top) { result.overflowed <= old @settling.specks }
   claim if rise > settling.sinking_speed(top) and top >= 18_000 { result.overflowed > 0 }
 

@@ -58,3 +58,33 @@ test "any sewage and any controls leave a sound plant" (
     expect plant.settling.floc.all(grams => settling.crowding(grams) < 15_000)
   }
 }
+
+// The grams of waste that are dissolved in both tanks.
+fn Plant.waste_held(self) -> F64 { @aeration.waste * 1600.0 + @waste_out * 600.0 }
+
+// Each entry is measured as an inspector would, from the gauges and the pumps' settings.
+test "each entry in the ledger is what its name says" (
+  flow: SewageFlow,
+  air: controls.Notch,
+  return_pump: controls.Notch,
+  discard: controls.Notch,
+) {
+  set = Controls { air, return_pump, discard }
+  sewage = Sewage { ..dry, flow }
+  var plant = Plant.new()
+  var eaten = plant.waste_held(), discarded = 0.0, least_decay = 0.0, most_decay = 0.0
+  for _ in 0..8 * 60 {
+    discarded += F64(discard * 500) / 60.0 * F64(plant.settling.floc[9]) / 60_000.0
+    least_decay += F64(plant.mass() - plant.settling.specks) * 0.06 / 1440.0
+    most_decay += F64(plant.mass() + 2 * plant.aeration.microbes) * 0.06 / 1440.0
+    eaten += (44_000.0 - F64(flow) / 1000.0 * plant.waste_out) / 60.0
+    _ = plant.run_minute(sewage, set)
+  }
+
+  eaten -= plant.waste_held()
+
+  // Each minute's entry is rounded to a gram, and for decay that's done in each of 11 places.
+  expect (F64(plant.ledger.grown) - 0.7 * eaten).abs() <= 480.0 / 2.0
+  expect least_decay - 480.0 * 5.5 <= F64(plant.ledger.decayed) <= most_decay + 480.0 * 5.5
+  expect (F64(plant.ledger.discarded) - discarded).abs() <= 480.0 * 2.0
+}

@@ -138,6 +138,11 @@ spec fn SettlingTank.settled(self, layer: Layer, flows: Flows) -> Int {
   @floc[layer] + @floc_through(layer, flows) - @floc_through(layer + 1, flows) + sunk_specks
 }
 
+// The microbes that die in the tank after a minute's settling.
+pub spec fn SettlingTank.dying(self, flows: Flows) -> Int {
+  range_list(0, layer_count).sum(layer => microbes.dying(@settled(layer, flows), 100))
+}
+
 // The grams that leave a layer in a minute, if they move at this speed.
 fn carried(grams: Int, speed: Int) -> Int {
   proved require grams >= 0 and 0 <= speed <= layer_a_minute / 2
@@ -237,9 +242,20 @@ pub fn SettlingTank.feed(edit self, floc: Grams, specks: Grams) {
 // Microbes die here too, so sludge can't be stored for free. Returns a minute's dead.
 pub fn SettlingTank.decay(edit self) -> Grams {
   claim @held() + result == old @held()
+  claim every layer in 0..layer_count {
+    @floc[layer] == (old @floc)[layer] - microbes.dying((old @floc)[layer], 100)
+  }
+
+  claim @specks == old @specks
 
   var total = 0
   for layer in 0..layer_count {
+    invariant every done in 0..layer {
+      @floc[done] == (old @floc)[done] - microbes.dying((old @floc)[done], 100)
+    }
+
+    invariant every left in layer..layer_count { @floc[left] == (old @floc)[left] }
+
     dead = microbes.decay(@floc[layer])
     @floc[layer] -= dead
     total += dead
