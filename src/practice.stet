@@ -26,12 +26,29 @@ pub type Practice {
   claim @shift.opening_mass == handed_over(@plant, @reports)
   claim @shift.closing_mass == @plant.aeration.microbes + @plant.settling.held()
 
-  // The reports' losses over the rim add up to the plant's.
+  // Each entry of the reports adds up to the plant's.
+  claim @reports.sum(each => each.ledger.grown) + @shift.ledger.grown == @plant.ledger.grown
+  claim @reports.sum(each => each.ledger.decayed) + @shift.ledger.decayed == @plant.ledger.decayed
+  claim @reports.sum(each => each.ledger.discarded) + @shift.ledger.discarded
+    == @plant.ledger.discarded
   claim @reports.sum(each => each.ledger.overflowed) + @shift.ledger.overflowed
     == @plant.ledger.overflowed
 
+  // Every minute since 06:00 on the first day is in one 8-hour shift.
+  claim every i in 0..@reports.size {
+    @reports[i].start == (6 + 8 * i) * 60 and @reports[i].minutes == 8 * 60
+  }
+  claim @shift.start == (6 + 8 * @reports.size) * 60 and @shift.minutes < 8 * 60
+  claim @now == @shift.start + @shift.minutes
+  claim if @shift.minutes == 0 { @shift.is_blank() }
+
 spec fn handed_over(plant: Plant, earlier: [Report]) -> Int {
   if earlier.size == 0 { plant.opening_mass } else { earlier[earlier.size - 1].closing_mass }
+}
+
+// The report that has the last minute on it.
+spec fn Practice.latest(self) -> Report {
+  if @shift.minutes == 0 and @reports.size > 0 { @reports[@reports.size - 1] } else { @shift }
 }
 
 pub fn Practice.new(seed: Seed) -> Practice {
@@ -63,6 +80,28 @@ pub fn Practice.reading(self) -> Reading {
 fn Practice.liters_out_a_minute(self) -> Int { @flows().over_rim / hour }
 
 pub fn Practice.run_minute(edit self) {
+  claim @now == old @now + 1 and @seed == old @seed and @controls == old @controls
+
+  // A report that has been filed never changes.
+  claim @reports.size >= old @reports.size
+  claim every i in 0..old @reports.size { identical(@reports[i], (old @reports)[i]) }
+
+  // The minute goes on its shift's report, with the town's sewage, the trainee's settings and the
+  // water that goes to the river.
+  spec arriving = town.sewage(old @seed, old @now)
+  spec water = plant.settling_flows(arriving, old @controls)
+  spec sludge = (old @plant).settling
+  spec before = old @shift
+  claim @latest().ledger.discarded == before.ledger.discarded + sludge.pumped_away(water)
+  claim @latest().ledger.overflowed
+    == before.ledger.overflowed + sludge.floc_escaping(water) + sludge.specks_escaping(water)
+  claim @latest().has_metered(before, Meters {
+    liters_out: water.over_rim / 60,
+    waste_out: @plant.waste_out,
+    watts: @controls.watts(),
+    budget_watts: report.budget_watts(arriving),
+  })
+
   if @now % history.interval == 0 { @history.add(@now, @reading()) }
 
   sewage = @sewage()

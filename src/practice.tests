@@ -28,6 +28,37 @@ test "a change counts from the minute that it's made" {
   expect practice.reports[0].kilowatt_hours() == 4 * 30 + 4 * 65 / 2
 }
 
+// This reads the gauges every minute, as the trainee sees them, and keeps its own totals.
+test "a report agrees with the gauges, through a storm" (seed: Seed, air: controls.Notch) {
+  var practice = left_alone(seed, 16 * hour)
+  while practice.controls.air != air {
+    practice.turn(:air, if practice.controls.air < air { :up } else { :down })
+  }
+
+  for _ in 0..9 {
+    var liters = 0, waste = 0.0, budget = 0.0
+    for _ in 0..8 * hour {
+      (sewage, clarity) = (practice.sewage(), practice.reading().clarity)
+      lost = practice.plant.ledger.overflowed
+      practice.run(1)
+
+      to_river = (sewage.flow - 2000) / 60
+      expect clarity == report.clarity(practice.plant.ledger.overflowed - lost, to_river)
+      liters += to_river
+      waste += F64(to_river) * practice.reading().waste_out
+      budget += (8.0 + 0.35 * F64(sewage.waste_grams_an_hour) / 1000.0) / 60.0
+      budget += 0.04 * F64(sewage.flow) / 1000.0 / 60.0
+    }
+
+    shift = practice.reports[practice.reports.size - 1]
+    expect shift.liters_out == liters and shift.kilowatt_hours() == 40 + 20 * air
+    expect F64(shift.waste_out()) == (waste / F64(liters)).round()
+
+    // It's rounded down, by up to 2 W in each minute and then to a whole kWh.
+    expect -0.001 < budget - F64(shift.budget_kilowatt_hours()) < 1.017
+  }
+}
+
 type Minutes = Int where 0 <= it <= 600
 type Move = turn(Control, Turn) | wait(Minutes)
 

@@ -32,9 +32,9 @@ pub type Report {
   pub readonly closing_mass: Grams,
   pub readonly ledger: Ledger = Ledger {},
   pub readonly liters_out: Size = 0,
-  waste_out_milligrams: F64 = 0.0,
-  watt_minutes: Size = 0,
-  budget_watt_minutes: Size = 0,
+  pub readonly waste_out_milligrams: F64 = 0.0,
+  pub readonly watt_minutes: Size = 0,
+  pub readonly budget_watt_minutes: Size = 0,
 }
   // The books balance.
   claim @closing_mass == @opening_mass + @ledger.gain()
@@ -54,6 +54,25 @@ pub fn Report.record(edit self, entries: Ledger, mass: Grams, meters: Meters) {
   @waste_out_milligrams += meters.waste_out * F64(meters.liters_out)
   @watt_minutes += meters.watts
   @budget_watt_minutes += meters.budget_watts
+}
+
+// Whether this report is `before` with one more minute on it, in which the meters read this.
+pub spec fn Report.has_metered(self, before: Report, meters: Meters) -> Bool {
+  waste = meters.waste_out * F64(meters.liters_out)
+  @minutes == before.minutes + 1
+    and @liters_out == before.liters_out + meters.liters_out
+    and identical(@waste_out_milligrams, before.waste_out_milligrams + waste)
+    and @watt_minutes == before.watt_minutes + meters.watts
+    and @budget_watt_minutes == before.budget_watt_minutes + meters.budget_watts
+}
+
+pub spec fn Report.is_blank(self) -> Bool {
+  @minutes == 0
+    and @ledger == Ledger {}
+    and @liters_out == 0
+    and identical(@waste_out_milligrams, 0.0)
+    and @watt_minutes == 0
+    and @budget_watt_minutes == 0
 }
 
 table shift_name(start_hour: Int) -> Str {
