@@ -19,6 +19,11 @@ pub fn clarity(solids: Grams, liters: Size) -> Int {
 
 // What a careful operator needs to treat this sewage.
 pub fn budget_watts(sewage: Sewage) -> Size {
+  // 8 kW, plus 0.35 kWh a kilogram of waste, plus 0.04 kWh a m³. Each part is rounded down to a
+  // watt.
+  spec centiwatts = 800_000 + 35 * sewage.waste_grams_an_hour + 4 * sewage.flow
+  claim centiwatts - 200 < result * 100 <= centiwatts
+
   8000 + sewage.waste_grams_an_hour * 35 / 100 + sewage.flow * 40 / 1000
 }
 
@@ -91,8 +96,17 @@ pub fn Report.waste_out(self) -> Int {
   (@waste_out_milligrams / F64(@liters_out)).round().to_int() else panic("waste is finite")
 }
 
-pub fn Report.kilowatt_hours(self) -> Int { @watt_minutes / (1000 * hour) }
-pub fn Report.budget_kilowatt_hours(self) -> Int { @budget_watt_minutes / (1000 * hour) }
+pub fn Report.kilowatt_hours(self) -> Int {
+  claim 0 <= @watt_minutes - result * 60_000 < 60_000
+
+  @watt_minutes / (1000 * hour)
+}
+
+pub fn Report.budget_kilowatt_hours(self) -> Int {
+  claim 0 <= @budget_watt_minutes - result * 60_000 < 60_000
+
+  @budget_watt_minutes / (1000 * hour)
+}
 
 pub table Verdict | meets_permit: Bool | meaning: Str {
   good            | true               | "clean water, within the power budget"
@@ -104,6 +118,17 @@ pub table Verdict | meets_permit: Bool | meaning: Str {
 // This judges the whole numbers that the trainee sees, so the verdict never seems to contradict
 // them.
 pub fn Report.verdict(self) -> Verdict {
+  claim (result is :cloudy) == (@clarity() < 60)
+  claim (result is :dirty) == (@clarity() >= 60 and @waste_out() > 25)
+  claim result.meets_permit == (@clarity() >= 60 and @waste_out() <= 25)
+  claim (result is :good) == (result.meets_permit and @kilowatt_hours() <= @budget_kilowatt_hours())
+
+  // No shift passes that sent the river more than 30 milligrams of microbes a liter, and none is
+  // called cloudy that didn't.
+  claim if @liters_out > 0 {
+    (result is :cloudy) == (@ledger.overflowed * 1000 > 30 * @liters_out)
+  }
+
   if @clarity() < permit_clarity { return :cloudy }
   if @waste_out() > permit_waste { return :dirty }
   if @kilowatt_hours() > @budget_kilowatt_hours() { :costly } else { :good }

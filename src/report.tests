@@ -18,6 +18,12 @@ test clarity {
   0, 0       => 240
 }
 
+test budget_watts {
+  Sewage { flow: 200_000, waste_grams_an_hour: 0 }      => 16_000
+  Sewage { flow: 200_000, waste_grams_an_hour: 44_000 } => 31_400
+  Sewage { flow: 600_000, waste_grams_an_hour: 44_000 } => 47_400
+}
+
 test "a report adds up clarity, waste, power and losses" {
   report = steady_shift(10, 12.0, 25_000)
   expect report.name() == "morning" and report.clarity() == 120 and report.waste_out() == 12
@@ -30,6 +36,11 @@ test "a shift that's exactly at every limit is good, and one past any of them is
   expect steady_shift(31, 25.0, 30_000).verdict() == :cloudy
   expect steady_shift(30, 26.0, 30_000).verdict() == :dirty
   expect steady_shift(30, 25.0, 30_125).verdict() == :costly
+}
+
+test "a shift is judged on the whole numbers that it shows" {
+  expect steady_shift(30, 25.49, 30_124).verdict() == :good
+  expect steady_shift(30, 25.51, 30_000).verdict() == :dirty
 }
 
 test "a breach of the permit counts before the power" {

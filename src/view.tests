@@ -192,6 +192,39 @@ test "the figures on the screen are the report's own, each under its name" {
   expect desk.shows(["Clarity    {shift.clarity()} cm", "Power      240 kWh", "too many microbes"])
 }
 
+test "a breached shift's figures are the same on the dashboard, in its row and in the tally" {
+  var desk = Desk.new()
+  desk.state.practice.run(64 * hour + 100)
+  desk.press("")
+
+  reports = copy desk.state.practice.reports
+  last = reports[7]
+  for (title, shift) in [("This shift", desk.state.practice.shift), ("Last shift", last)] {
+    water = "clarity {shift.clarity()} cm · waste {shift.waste_out()}"
+    energy = "{shift.kilowatt_hours()}/{shift.budget_kilowatt_hours()} kWh"
+    lost = (F64(shift.ledger.overflowed) / 1000.0).to_fixed(1)
+    expect desk.shows(["{title}  {shift.verdict().name.pad_end(8)}{water} · {energy} · {lost} kg"])
+  }
+
+  desk.press("\t\t")
+  row = desk.screen.lines()
+    .first_where(line => line.contains("cloudy") and line.contains("evening"))
+  lost = (F64(last.ledger.overflowed) / 1000.0).to_fixed(3)
+  expect (row else "").words()
+    .list()
+    .join(" ")
+    .contains(
+      "Day 3 Wed evening {last.clarity()} cm {last.waste_out()} mg/L 240 kWh {lost} kg cloudy"
+    )
+  expect desk.shows(["Treated    {(last.liters_out / 1000).with_commas()} m³"])
+  expect desk.shows(["Waste out  {last.waste_out()} mg/L", "budget {last.budget_kilowatt_hours()}"])
+
+  expect reports.map(each => each.verdict().name).join(" ")
+    == "good good costly good good costly good cloudy"
+  total = (F64(reports.sum(each => each.ledger.overflowed)) / 1000.0).to_fixed(0)
+  expect desk.shows(["7/8 shifts met the permit, 5 within budget · 1,920 kWh · {total} kg lost"])
+}
+
 test "the plant waits during the briefing, which fits on the smallest screen" {
   var desk = Desk.at_briefing()
   desk.press("A")
