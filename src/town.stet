@@ -32,6 +32,9 @@ pub data Holiday { start: Time, end: Time }
 
 // The holiday weekend that's coming or under way, or whose homecoming day this is.
 pub fn next_holiday(now: Time) -> Holiday {
+  claim result.start % (14 * day) == 5 * day and result.end == result.start + 3 * day
+  claim now < result.end + day <= now + 14 * day
+
   first_is_over = first_holiday + holiday_length + day
   start = first_holiday + (now + holiday_cycle - first_is_over) / holiday_cycle * holiday_cycle
   Holiday { start, end: start + holiday_length }
@@ -61,6 +64,10 @@ const first_flush = 3 * hour
 const first_flush_waste = 60
 
 fn storm_of_spell(seed: Seed, spell: Size) -> Storm {
+  claim spell * spell_length + day <= result.start and result.end <= (spell + 1) * spell_length
+  claim result.start + 14 * hour <= result.end <= result.start + 22 * hour
+  claim if spell == 0 { result.strength is :storm }
+
   var rng = random.stream(seed, spell)
   start = spell * spell_length + rng.between(30, 70) * hour
   end = start + rng.between(14, 22) * hour
@@ -72,6 +79,8 @@ fn storm_of_spell(seed: Seed, spell: Size) -> Storm {
 
 // The storm that's coming or under way.
 pub fn next_storm(seed: Seed, now: Time) -> Storm {
+  claim now < result.end
+
   storm = storm_of_spell(seed, now / spell_length)
   if now < storm.end { storm } else { storm_of_spell(seed, now / spell_length + 1) }
 }
@@ -91,16 +100,63 @@ fn rhythm(now: Time) -> Int {
   this_hour * hour + (next_hour - this_hour) * (now % hour)
 }
 
-pub fn sewage(seed: Seed, now: Time) -> Sewage {
+// What the town itself sends, rain or no rain.
+fn dry_sewage(now: Time) -> Sewage {
   kind = day_kind(now)
   scale = 100 * 100 * hour
-  dry_flow = usual_flow * kind.flow_percent * rhythm(now) / scale
-  dry_waste = usual_waste * kind.waste_percent * rhythm(now) / scale
+  Sewage {
+    flow: SewageFlow(usual_flow * kind.flow_percent * rhythm(now) / scale),
+    waste_grams_an_hour: usual_waste * kind.waste_percent * rhythm(now) / scale,
+  }
+}
 
+pub fn sewage(seed: Seed, now: Time) -> Sewage {
+  dry = dry_sewage(now)
   storm = next_storm(seed, now)
   rain = storm.flow_at(now)
   scoured = if now < storm.start + first_flush { rain * first_flush_waste / 1000 } else { 0 }
-  Sewage { flow: SewageFlow(dry_flow + rain), waste_grams_an_hour: dry_waste + scoured }
+  Sewage {
+    flow: SewageFlow(dry.flow + rain),
+    waste_grams_an_hour: dry.waste_grams_an_hour + scoured,
+  }
+}
+
+// What each word of the forecast promises, in liters an hour.
+spec fn promised(strength: Strength) -> Int {
+  match strength {
+    :shower => 160_000
+    :storm => 320_000
+    :cloudburst => 400_000
+  }
+}
+
+// A storm stays in the forecast until it's over. No rain reaches the plant before it, and it brings
+// what its name promises.
+pub proof fn storm_comes_as_forecast(seed: Seed, now: Time, later: Time) {
+  spec storm = next_storm(seed, now)
+
+  require now <= later < storm.end
+
+  spec rain = sewage(seed, later).flow - dry_sewage(later).flow
+  claim next_storm(seed, later) == storm
+  claim if later <= storm.start { sewage(seed, later) == dry_sewage(later) }
+  claim if later > storm.start { 0 < rain <= promised(storm.strength) }
+  claim if storm.start + 2 * hour <= later <= storm.end - 4 * hour {
+    rain == promised(storm.strength)
+  }
+}
+
+// A holiday stays in the forecast until the day after it is over. It brings 30% of the usual waste,
+// and that day brings 118%.
+pub proof fn holiday_comes_as_forecast(now: Time, later: Time) {
+  spec holiday = next_holiday(now)
+
+  require now <= later < holiday.end + day
+
+  spec percent = if later < holiday.start { 100 } else if later < holiday.end { 30 } else { 118 }
+  claim next_holiday(later) == holiday
+  claim dry_sewage(later).waste_grams_an_hour
+    == usual_waste * percent * rhythm(later) / (100 * 100 * hour)
 }
 
 pub fn storm_forecast(seed: Seed, now: Time) -> Text {

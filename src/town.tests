@@ -47,6 +47,43 @@ test "it rains when the forecast said that it would, and at no other time" (seed
   }
 }
 
+// The liters an hour that reach the plant beyond the town's own.
+fn rain_at(seed: Seed, now: Time) -> Int { sewage(seed, now).flow - dry_sewage(now).flow }
+
+table most_rain(word: Str) -> Int? {
+  "shower"     => 160_000
+  "storm"      => 320_000
+  "cloudburst" => 400_000
+  else         => none
+}
+
+// This finds the storm by watching the sewer, and holds the forecast's words to it.
+test "the forecast's words give the rain's strength, its start and its end" (seed: Seed, now: u32) {
+  if rain_at(seed, now) > 0 or rain_at(seed, Int(now) + 1) > 0 { return }
+
+  var start = Int(now)
+  while rain_at(seed, start + 1) == 0 { start += 1 }
+  var end = start + 1, most = 0
+  while rain_at(seed, end) > 0 {
+    most = max(most, rain_at(seed, end))
+    end += 1
+  }
+
+  word = storm_forecast(seed, now).cut(' ').0
+  expect most_rain(word) == most
+  expect storm_forecast(seed, now) == "{word} in {calendar.span(start - now)}"
+  for during in start..end by 7 {
+    expect storm_forecast(seed, during) == "{word} now, for {calendar.span(end - during)}"
+  }
+}
+
+test "only a storm's first three hours scour waste from the sewers" {
+  start = next_storm(1, 0).start
+  (after, grams) = each((0, 0), (hour, 9600), (3 * hour - 1, 19_200), (3 * hour, 0))
+  expect sewage(1, start + after).waste_grams_an_hour
+    == dry_sewage(start + after).waste_grams_an_hour + grams
+}
+
 test "a season has storms of every strength, and another seed has other storms" {
   season = List.filled_by(20, spell => storm_of_spell(1, spell))
   expect Strength.all.all(strength => season.any(storm => storm.strength == strength))
