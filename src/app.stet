@@ -44,6 +44,9 @@ pub fn App.is_running(self) -> Bool { not @is_paused and @dialog is none }
 
 pub fn App.run_beat(edit self) {
   claim if old @is_paused or old @dialog is not none { identical(self, old self) }
+  claim if not old @is_paused and old @dialog is none {
+    @practice.now == old @practice.now + (old @speed).minutes_a_beat
+  }
 
   if not @is_running() { return }
   @beats += 1

@@ -56,7 +56,12 @@ pub fn Practice.new(seed: Seed) -> Practice {
   Practice { seed, plant: fresh, shift: Report.new(calendar.opening_time, fresh.mass()) }
 }
 
-pub fn Practice.turn(edit self, control: Control, turn: Turn) { @controls.turn(control, turn) }
+pub fn Practice.turn(edit self, control: Control, turn: Turn) {
+  // The plant only answers as time passes.
+  claim identical(self, Practice { ..old self, controls: @controls })
+
+  @controls.turn(control, turn)
+}
 
 pub fn Practice.sewage(self) -> Sewage { town.sewage(@seed, @now) }
 
@@ -123,5 +128,11 @@ pub fn Practice.run_minute(edit self) {
 }
 
 pub fn Practice.run(edit self, minutes: Size) {
-  for _ in 0..minutes { @run_minute() }
+  claim @now == old @now + minutes and @seed == old @seed and @controls == old @controls
+
+  for done in 0..minutes {
+    invariant @now == old @now + done and @seed == old @seed and @controls == old @controls
+
+    @run_minute()
+  }
 }

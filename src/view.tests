@@ -78,6 +78,69 @@ test "the speed makes no difference to the plant" {
   expect slow.state.practice == fast.state.practice
 }
 
+type Beats = Int where 0 <= it <= 12
+type Act = turn(Control, controls.Turn) | faster | slower | pause | next_page | help | wait(Beats)
+type Acts = List<Act> where it.size <= 30
+
+table turn_key(control: Control, turn: controls.Turn) -> Str {
+  :air         | :down => "a"
+  :air         | :up   => "A"
+  :return_pump | :down => "r"
+  :return_pump | :up   => "R"
+  :discard     | :down => "d"
+  :discard     | :up   => "D"
+}
+
+test "speeds, pauses, pages and help leave the plant as if it had run minute by minute" (
+  seed: town.Seed,
+  acts: Acts,
+) {
+  // A storm and the end of a shift are near.
+  var plain = Practice.new(seed)
+  plain.run(town.next_storm(seed, 0).start / (8 * hour) * (8 * hour) - 10)
+  var desk = Desk.new()
+  desk.state.practice = plain
+
+  var speed = 1, page = 0, is_paused = false
+  for act in acts {
+    match act {
+      :turn(control, turn) => {
+        desk.press(turn_key(control, turn))
+        if page != 2 { plain.turn(control, turn) }
+      }
+      :faster => {
+        desk.press("+")
+        speed = min(speed + 1, 3)
+      }
+      :slower => {
+        desk.press("-")
+        speed = max(speed - 1, 0)
+      }
+      :pause => {
+        desk.press(" ")
+        is_paused = not is_paused
+      }
+      :next_page => {
+        desk.press("\t")
+        page = (page + 1) % 3
+      }
+      :help => {
+        desk.press("?")
+        desk.wait_beats(3)
+        desk.press("\r")
+      }
+      :wait(beats) => {
+        desk.wait_beats(beats)
+        if not is_paused {
+          for _ in 0..beats * [1, 2, 6, 24][speed] { plain.run_minute() }
+        }
+      }
+    }
+
+    expect desk.state.practice == plain
+  }
+}
+
 test "a finished shift's result appears" {
   var desk = Desk.new()
   desk.state.practice.run(8 * hour)
