@@ -53,6 +53,15 @@ test "floc falls apart when it's starved, choked or torn by the air" {
   expect after_hours(6, ordinary_feed, 100).1.specks > 2 * healthy
 }
 
+// Waste, oxygen and air. Each cause starts at its own level, and they add up.
+test specks_per_million {
+  6.0, 1.0, 60  => 2000
+  6.0, 1.0, 65  => 2500
+  3.0, 1.0, 60  => 5000
+  6.0, 0.5, 60  => 5000
+  0.0, 0.0, 100 => 18_000
+}
+
 test "microbes leave with the water" {
   var tank = working_tank()
 
