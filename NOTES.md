@@ -22,7 +22,8 @@
 - A practice starts on a Monday at 06:00 and has no end. Nothing is saved. Quitting prints a line
   that sums up the finished shifts.
 - Every four days bring one shower, storm or cloudburst, and the first is always a storm. The return
-  pump can handle a storm. A cloudburst can also need the population thinned beforehand.
+  pump can handle a storm, unless the population has been built up. A cloudburst can also need it
+  thinned beforehand.
 - Every other weekend, from the first, is a holiday from Saturday to Monday, with 30% of the usual
   waste. The Tuesday after it has 118%.
 - A small share of microbes fail to clump, and sink at only 0.3 m/h, so an ordinary flow carries some

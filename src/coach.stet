@@ -12,7 +12,9 @@ pub table Advice | is_urgent: Bool | text: Str {
   feasting       | true            | "Waste is getting through. The microbes eat faster with more air."
   storm_pumping  | true            | "Rain pushes sludge into the settling tank. Pump it back faster."
   sludge_piling  | true            | "Sludge is piling up in the settling tank. Pump it back faster."
-  thin_for_rain  | false           | "A cloudburst will outrun sludge this thick. Discard more now."
+  rush_pumping   | true            | "The town is back. Pump faster, to get the microbes to the waste."
+  rush_air       | true            | "The town is back. Turn the air up before the waste peaks."
+  thin_for_rain  | false           | "The rain will outrun sludge this thick. Discard more now."
   keep_for_rush  | false           | "You'll need every microbe after the holiday. Discard less."
   too_few        | false           | "Discard less, or there will be too few microbes for the waste."
   too_many       | false           | "Discard more, or the sludge will get too thick to settle."
@@ -24,13 +26,13 @@ pub table Advice | is_urgent: Bool | text: Str {
 
 // The turn of a control that each piece of advice asks for.
 pub table remedy(advice: Advice) -> (Control, Turn)? {
-  :choking or :feasting                  => (:air, :up)
-  :spare_air                             => (:air, :down)
-  :storm_pumping or :sludge_piling       => (:return_pump, :up)
-  :spare_pumping                         => (:return_pump, :down)
-  :thin_for_rain or :too_many            => (:discard, :up)
-  :keep_for_rush or :too_few             => (:discard, :down)
-  :washed_out or :ride_it_out or :steady => none
+  :choking or :feasting or :rush_air                => (:air, :up)
+  :spare_air                                        => (:air, :down)
+  :storm_pumping or :sludge_piling or :rush_pumping => (:return_pump, :up)
+  :spare_pumping                                    => (:return_pump, :down)
+  :thin_for_rain or :too_many                       => (:discard, :up)
+  :keep_for_rush or :too_few                        => (:discard, :down)
+  :washed_out or :ride_it_out or :steady            => none
 }
 
 // The oxygen that's enough and not wasteful, in milligrams a liter.
@@ -43,17 +45,26 @@ const washed_out_grams = 100_000
 const storm_return_notch = 12
 const dry_return_notch = 5
 
+// After a holiday, the waste climbs too fast to wait for the gauges. So from this early in the day,
+// the pump is kept at its storm notch, and the air at this one.
+const rush_start = 4 * hour
+const rush_air_notch = 14
+
 // The population to aim for. It takes days to move, so the aim depends on the forecast.
 table Plan   | grams: Int {
   usual      | 5_000_000
-  cloudburst | 4_000_000
+  storm      | 4_800_000
+  cloudburst | 4_200_000
   holiday    | 5_600_000
 }
 
 fn plan(practice: Practice) -> Plan {
   storm = town.next_storm(practice.seed, practice.now)
-  if storm.strength is :cloudburst and 0 < storm.start - practice.now < 2 * day {
-    return :cloudburst
+
+  // Rain comes before a holiday in the plan, and stays in it until it stops.
+  if storm.start - practice.now < 2 * day {
+    if storm.strength is :storm { return :storm }
+    if storm.strength is :cloudburst { return :cloudburst }
   }
 
   if town.next_holiday(practice.now).start - practice.now < day { :holiday } else { :usual }
@@ -67,7 +78,7 @@ fn discard_advice(practice: Practice) -> Advice? {
   wanted = (usual + (practice.plant.mass() - aim.grams) / 100_000).clamp(0, controls.top_notch)
   notch = practice.controls.discard
   if notch < wanted - 1 {
-    return if aim is :cloudburst { :thin_for_rain } else { :too_many }
+    return if aim is :storm | :cloudburst { :thin_for_rain } else { :too_many }
   }
 
   if notch > wanted + 1 or (notch > 0 and wanted == 0) {
@@ -89,17 +100,25 @@ pub fn advise(practice: Practice) -> Advice {
 
   storm = town.next_storm(practice.seed, practice.now)
   is_wet = storm.strength is not :shower and practice.now >= storm.start - hour
+  is_rush = town.day_kind(practice.now) is :homecoming and practice.now % day >= rush_start
   settled_percent = plant.settling.mass() * 100 / plant.mass()
   if set.return_pump < storm_return_notch {
     if is_wet { return :storm_pumping }
+    if is_rush { return :rush_pumping }
     if settled_percent > (if is_overfed { 18 } else { 30 }) { return :sludge_piling }
   }
 
+  least_air = if is_rush { rush_air_notch } else { 0 }
+  if set.air < least_air { return :rush_air }
   if has_air_left and is_overfed and plant.aeration.oxygen < high_oxygen { return :feasting }
   if discard_advice(practice) is some(advice) { return advice }
-  if plant.aeration.oxygen > high_oxygen and set.air > 0 and not is_overfed { return :spare_air }
-  if not is_wet and not is_overfed and settled_percent < 20 and set.return_pump > dry_return_notch {
-    return :spare_pumping
+  if not is_overfed {
+    if plant.aeration.oxygen > high_oxygen and set.air > least_air { return :spare_air }
+
+    is_calm = not is_wet and not is_rush
+    if is_calm and settled_percent < 20 and set.return_pump > dry_return_notch {
+      return :spare_pumping
+    }
   }
 
   is_rising = plant.settling.is_outrun(settling.feed_layer - 1, practice.flows())

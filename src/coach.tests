@@ -43,6 +43,24 @@ test "the coach meets the permit for a fortnight, on less power" {
   expect practice.kilowatt_hours() < left_alone(seed, 14).kilowatt_hours() * 95 / 100
 }
 
+// The coach once fattened the population for the holiday, and these storms washed it over the rim.
+test "the coach gets through a storm on the eve of a holiday" {
+  seed = u32(each(15, 40))
+  storm = town.next_storm(seed, 16 * day)
+  expect storm.strength is :storm and town.day_kind(storm.start + day) is :holiday
+  expect coached(seed, 20).breaches() == 0
+}
+
+// The coach once waited for the gauges, and with rain on top of the rush that was too late.
+test "the coach gets ahead of the rush after a holiday" {
+  var practice = coached(u32(each(12, 23, 52, 53)), 22)
+  expect practice.now == 22 * day + 6 * hour and town.day_kind(practice.now) is :homecoming
+  expect advise(practice) is :rush_pumping | :rush_air
+
+  practice.follow_coach(2)
+  expect practice.breaches() == 0
+}
+
 test "the coach notices a control that's been turned off, and repairs the harm" {
   (control, advice) =
     each((Control.air, Advice.choking), (Control.return_pump, Advice.sludge_piling))
