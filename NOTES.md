@@ -5,6 +5,9 @@
   plant, tuned so that each control matters. Nobody has checked them against a real plant.
 - SPEC.md lets microbe mass change only by growth, decay, removal and overflow. So sewage brings in
   no microbes, and a population that has been washed out stays dead until the trainee starts again.
+- Should rain be able to begin on the day after a holiday? It could once. The best coach that a
+  search found still missed the waste limit by 1 mg/L when a cloudburst began that morning, which
+  broke rule 7. So that rain now comes a day early. It isn't known that no operator could cope.
 
 ## Rules that must always hold
 1. No microbes appear or vanish. What's in the plant is what it started with, plus growth, less
@@ -23,7 +26,7 @@
   that sums up the finished shifts.
 - Every four days bring one shower, storm or cloudburst, and the first is always a storm. The return
   pump can handle a storm, unless the population has been built up. A cloudburst can also need it
-  thinned beforehand.
+  thinned beforehand. Rain can last into the day after a holiday, but never begins on it.
 - Every other weekend, from the first, is a holiday from Saturday to Monday, with 30% of the usual
   waste. The Tuesday after it has 118%.
 - A small share of microbes fail to clump, and sink at only 0.3 m/h, so an ordinary flow carries some

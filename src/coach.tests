@@ -61,6 +61,11 @@ test "the coach gets ahead of the rush after a holiday" {
   expect practice.breaches() == 0
 }
 
+// On these seeds, a storm or a cloudburst once began in the rush, and the permit was broken.
+test "the coach gets through the rain that's due on the day after a holiday" {
+  expect coached(u32(each(3, 19, 20, 27, 38, 49)), 24).breaches() == 0
+}
+
 test "the coach notices a control that's been turned off, and repairs the harm" {
   (control, advice) =
     each((Control.air, Advice.choking), (Control.return_pump, Advice.sludge_piling))

@@ -67,9 +67,14 @@ fn storm_of_spell(seed: Seed, spell: Size) -> Storm {
   claim spell * spell_length + day <= result.start and result.end <= (spell + 1) * spell_length
   claim result.start + 14 * hour <= result.end <= result.start + 22 * hour
   claim if spell == 0 { result.strength is :storm }
+  claim day_kind(result.start) is not :homecoming
 
   var rng = random.stream(seed, spell)
-  start = spell * spell_length + rng.between(30, 70) * hour
+  due = spell * spell_length + rng.between(30, 70) * hour
+
+  // A first flush on top of the rush after a holiday is more than the coach can get the plant
+  // through, so that rain comes a day early.
+  start = if day_kind(due) is :homecoming { due - day } else { due }
   end = start + rng.between(14, 22) * hour
 
   // The first lesson is always a storm that the return pump can handle.
