@@ -32,6 +32,22 @@ test "left alone, the plant clouds the river in the first storm and fouls it aft
   expect reports[8 * 3..].any(each => each.verdict() is :dirty)
 }
 
+// A storm that comes and goes between 17:00 and 11:00 meets too little sewage to do harm.
+test "left alone in any weather, it suffers from a daytime storm and from every holiday" (
+  seed: town.Seed,
+) {
+  first = town.next_storm(seed, 0)
+  evening = first.start / day * day + 17 * hour
+  is_overnight = evening <= first.start and first.end <= evening + 18 * hour
+
+  reports = left_alone(seed, 23).reports
+  expect reports[..4 * 3].any(each => each.verdict() is :cloudy) != is_overnight
+  for homecoming in [8, 22] {
+    shift = reports[homecoming * 3 + 1]
+    expect shift.name() == "evening" and shift.verdict() is :dirty
+  }
+}
+
 test "the coach gets through the first storm, whenever it comes" (seed: town.Seed) {
   expect coached(seed, 4).breaches() == 0
 }
@@ -41,6 +57,21 @@ test "the coach meets the permit for a fortnight, on less power" {
   practice = coached(seed, 14)
   expect practice.breaches() == 0
   expect practice.kilowatt_hours() < left_alone(seed, 14).kilowatt_hours() * 95 / 100
+}
+
+// After four weeks, the storms' spells and the holidays fall on the same days again.
+// slow/every_storm.stet tries each storm that those weeks can bring.
+test "the coach meets the permit for five weeks in any weather" (seed: town.Seed) {
+  set_time_limit(120s)
+  expect coached(seed, 35).breaches() == 0
+}
+
+test "the coach meets the permit for a year, on less power" {
+  set_time_limit(120s)
+  seed = u32(each(1, 2))
+  practice = coached(seed, 364)
+  expect practice.breaches() == 0
+  expect practice.kilowatt_hours() < left_alone(seed, 364).kilowatt_hours() * 95 / 100
 }
 
 // The coach once fattened the population for the holiday, and these storms washed it over the rim.
