@@ -58,6 +58,8 @@ pub data Minute { grown: Grams, decayed: Grams, floc: Grams, specks: Grams }
 pub fn AerationTank.bubble(edit self, feed: Feed, air: AirPercent) -> Minute {
   claim @microbes == old @microbes + result.grown - result.decayed - result.floc - result.specks
   claim result.decayed == microbes.dying(old @microbes, decay_pace(@oxygen))
+  claim result.specks
+    == (result.floc + result.specks) * specks_per_million(@waste, @oxygen, air) / 1_000_000
 
   eaten = @eat_and_breathe(feed, air)
   grown = whole_grams(eaten * F64(volume_m3) * growth_per_waste)

@@ -61,3 +61,14 @@ test "a turn moves one control by one notch, and stops at the ends" (
 expect Controls { air: 0, return_pump: 0, discard: 0 }.watts() == 0
 expect Controls {}.watts() == 30_000
 expect Controls { air: 20, return_pump: 20, discard: 20 }.watts() == 84_000
+
+test "each notch of a control costs more power, and no less than the notch before" {
+  control = each(Control.all)
+  var set = Controls { air: 0, return_pump: 0, discard: 0 }, least = 1
+  for _ in 0..top_notch {
+    before = set.watts()
+    set.turn(control, :up)
+    expect set.watts() - before >= least
+    least = set.watts() - before
+  }
+}

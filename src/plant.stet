@@ -99,6 +99,11 @@ pub fn Plant.run_minute(edit self, sewage: Sewage, controls: Controls) -> Ledger
   // With the return pump off, the aeration tank gains nothing but its own growth.
   claim if controls.return_pump == 0 { @aeration.microbes <= old @aeration.microbes + result.grown }
 
+  // The aeration tank gets the air that's set, and the water that the sewer and the pump bring.
+  claim before AerationTank.bubble(_, fed, air) {
+    air == controls.air * 5 and fed.flow == sewage.flow + controls.return_pump * 20_000
+  }
+
   flows = settling_flows(sewage, controls)
   outflow = @settling.settle(flows)
   decayed_in_sludge = @settling.decay()

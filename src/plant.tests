@@ -36,6 +36,12 @@ test "oxygen answers the air within the hour, and the river hours later" {
   expect after_hours(12, dry, cut).waste_out > after_hours(12, dry, usual).waste_out + 25.0
 }
 
+test "every notch of air adds oxygen" {
+  air = each(0..20)
+  expect after_hours(1, dry, Controls { air }).aeration.oxygen
+    < after_hours(1, dry, Controls { air: air + 1 }).aeration.oxygen
+}
+
 test "the population takes days to answer the discard pump" {
   doubled = Controls { discard: 8 }
   opening = Plant.new().mass()
