@@ -1,5 +1,6 @@
 import ./calendar { hour }
 import ./controls { Controls }
+import ./report
 
 // A trainee at a terminal, with no real terminal or clock.
 type Desk { state: App, session: ui.Session, screen: Text = "" }
@@ -41,6 +42,35 @@ test "the first screen has the time, the forecast, the controls and the gauges" 
   expect desk.shows(["Day 1 · Mon 06:00", "storm in", "holiday weekend in 4 d 18 h"])
   expect desk.shows(["▸ Air", "50 %", "100 m³/h", "2.0 m³/h", "30.0 kW", "4.4 mg/L", "5,033 kg"])
 }
+
+type Hour = Int where 0 <= it <= 10 * 24
+
+test "at any hour, the forecast and the gauges on the screen are the plant's own" (
+  seed: town.Seed,
+  hours: Hour,
+) {
+  var desk = Desk.new()
+  desk.state.practice = Practice.new(seed)
+  desk.state.practice.run(hours * hour)
+  desk.press("")
+
+  run = copy desk.state.practice
+  expect desk.shows(["{town.storm_forecast(seed, run.now)} · {town.holiday_forecast(run.now)}"])
+  budget = F64(report.budget_watts(town.sewage(seed, run.now))) / 1000.0
+  expect desk.shows(["Power   30.0 kW (budget {budget.to_fixed(1)} kW)"])
+
+  desk.press("\t")
+  expect desk.shows([
+    "Sewage    {thousands(town.sewage(seed, run.now).flow)} m³/h",
+    "Oxygen    {run.plant.aeration.oxygen.to_fixed(1)} mg/L",
+    "Settled   {thousands(run.plant.settling.mass())} kg",
+    "Microbes  {thousands(run.plant.mass())} kg",
+    "Waste out {run.plant.waste_out.to_fixed(0)} mg/L",
+    "Clarity   {run.reading().clarity} cm",
+  ])
+}
+
+fn thousands(amount: Int) -> Text { (F64(amount) / 1000.0).to_fixed(0).with_commas() }
 
 test "the arrows choose a control and set it" {
   var desk = Desk.new()
