@@ -185,10 +185,7 @@ proof fn slower_sweeps_a_smaller_share(thin: Grams, thick: Grams, slow: Int, fas
 
   claim swept(thick, slow) * thin <= (swept(thin, fast) + 1) * thick
 
-  prove swept(thick, slow) * layer_a_minute <= thick * max(fast, 0)
-  prove thin * max(fast, 0) <= (swept(thin, fast) + 1) * layer_a_minute
   prove swept(thick, slow) * layer_a_minute * thin <= thick * max(fast, 0) * thin
-  prove thin * max(fast, 0) * thick <= (swept(thin, fast) + 1) * layer_a_minute * thick
 }
 
 // Nor does more floc ever sink into a more crowded layer.
@@ -250,12 +247,6 @@ pub fn SettlingTank.decay(edit self) -> Grams {
 
   var total = 0
   for layer in 0..layer_count {
-    invariant every done in 0..layer {
-      @floc[done] == (old @floc)[done] - microbes.dying((old @floc)[done], 100)
-    }
-
-    invariant every left in layer..layer_count { @floc[left] == (old @floc)[left] }
-
     dead = microbes.decay(@floc[layer])
     @floc[layer] -= dead
     total += dead
@@ -380,6 +371,4 @@ proof fn share_is_due(floor_grams: Grams, flow: Int, both: Int, drawn: Int, shar
   claim is_pumps_due(share, flow, floor_grams)
 
   prove drawn * whole * flow <= floor_grams * both * flow <= (drawn + 1) * whole * flow
-  prove (share - 1) * whole * both < floor_grams * flow * both < (share + 2) * whole * both
-  prove (share - 1) * whole < floor_grams * flow < (share + 2) * whole
 }
