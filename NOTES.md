@@ -8,6 +8,8 @@
 - Should rain be able to begin on the day after a holiday? It could once. The best coach that a
   search found still missed the waste limit by 1 mg/L when a cloudburst began that morning, which
   broke rule 7. So that rain now comes a day early. It isn't known that no operator could cope.
+- Should the first storm always hurt a plant that's left alone? About one in twelve comes and goes
+  between 17:00 and 11:00, while the town sends little, and does no harm. Rule 7 is read as allowing that.
 
 ## Rules that must always hold
 1. No microbes appear or vanish. What's in the plant is what it started with, plus growth, less
@@ -37,6 +39,8 @@
   and nor do the specks in the settling tank.
 - A shift is `cloudy` if it misses the clarity limit, else `dirty` if it misses the waste limit, else
   `costly` if it's over its power budget, and else `good`. It's judged on the whole numbers shown.
+- The coach plans for rain from two days before it until it stops, and for the rush after a holiday
+  from 04:00 that day. It puts the permit before the power budget.
 - The power budget follows the sewage: 8 kW, plus 0.35 kWh a kilogram of waste, plus 0.04 kWh a m³.
 - The controls work on the tanks' page and the trends page. The trends go back a fortnight.
 - The plant waits while the window is too small to show it.

@@ -27,22 +27,59 @@ For a first lesson, press `a` five times, then Tab, and watch how long the oxyge
 clarity each take to notice.
 
 ## What's proved
+**The ledger**
 - No microbes appear or vanish. The tanks hold what they started with, plus the recorded growth,
   less the recorded decay, discard and overflow, to the gram. No tank or layer holds less than nothing.
+- Each gram goes under the right entry. Discard is what the discard pump took, overflow is what
+  crossed the rim, decay is what died in both tanks, and growth is the rest. Decay is 6% a day, and
+  one to three times that in the aeration tank. How that pace follows the oxygen is only tested.
+
+**Settling**
 - The sinking speed of floc, which is clumped microbes, never rises with crowding.
-- Floc goes over the rim only when the rising water is faster than the top layer sinks, and then some
-  does go, if that layer has at least 300 mg/L. The same holds for loose specks at their own speed.
+- The floc that passes between two layers moves at the speed of the more crowded one, together with
+  the water's. So a more crowded layer never sends down a greater share of its floc, give or take a
+  gram, and never lets more in from above.
+- Floc goes over the rim only when the rising water is faster than the top layer sinks, and it goes
+  at the difference between those speeds, rounded down to a gram a minute. So some does go, if that
+  layer has at least 300 mg/L. The same holds for loose specks at their own speed.
+
+**The controls**
+- A pump that's off discards or returns no microbes. Each pump takes from the floor the sludge that's
+  in the water it's set to move, give or take a gram a minute. The aeration tank gets the air that's set.
+- Turning a control changes nothing in the tanks until time passes.
+- A beat of the clock changes nothing while the plant is paused or a dialog is open. Otherwise it
+  moves the plant's clock on by the speed's minutes.
+
+**The reports**
 - Each shift report's books balance. It opens with what the one before closed with, and the latest
-  closes with what's in the tanks. The reports' losses over the rim add up to the plant's.
-- A pump that's off discards or returns no microbes.
-- A beat of the clock changes nothing while the plant is paused or a dialog is open.
+  closes with what's in the tanks. Each of the reports' four entries adds up to the plant's.
+- Every minute is in one 8-hour shift, and running the plant never changes a report that's been filed.
+  A minute adds its own outflow, the waste in that outflow, its power and its budget to its report.
+- The power budget is 8 kW, plus 0.35 kWh a kilogram of waste, plus 0.04 kWh a m³, to within 2 W.
+- The verdict follows from the report's clarity, waste and power. A shift is cloudy exactly when its
+  outflow averaged more than 30 mg/L of microbes.
+
+**The forecast**
+- A storm stays in the forecast until it's over, and no rain comes before it. At its height, a shower
+  adds 160 m³/h, a storm 320 and a cloudburst 400. Rain never begins on the day after a holiday.
+- A holiday comes when it's forecast, with 30% of the usual waste, and the day after has 118%.
+
+The proofs stop at those figures, and don't reach the words or the screen. They share the tanks' sizes
+and the sinking speeds with the code, so tests check those against amounts worked by hand.
 
 ## What's only tested
-- The amounts: how fast microbes eat, grow, decay and pass from layer to layer, and the levels of
-  oxygen and waste.
-- A report's clarity, waste, power and verdict, and all that's drawn on the screen.
-- That the speed doesn't change the result, and that the weather follows the forecast.
-- That attention pays. For six seeds, a plant that's left alone breaks its permit in the first storm
-  and after the first holiday, and one that follows the coach meets it for a fortnight.
+- How fast microbes eat and grow, how many fail to clump, and the levels of oxygen and waste.
+- How much sludge flows on to the settling tank, and that what's returned reaches the aeration tank.
+- The power that each control draws, the clarity in centimeters, and the rounded average of the waste.
+- The forecast's wording, the keys, and all that's drawn on the screen.
+- That speeds, pauses and pages don't change the result.
+- That attention pays. A trainee who follows the coach, at one notch every quarter of an hour, meets
+  the permit for five weeks on generated seeds, and for a year on two. At one notch every half hour,
+  that's too slow for some shifts. A plant that's left alone breaks its permit after each of the
+  first two holidays, and in the first storm unless that comes and goes overnight.
+  `slow/every_storm.stet` checks both for each of the 7,659 storms that the first 32 days can bring,
+  though not for every sequence of them.
 
-Sums and indexes are checked for overflow as the program runs.
+## What's checked as it runs
+Sums and indexes are checked for overflow, and so are the ranges of the flows and levels. The program
+stops if such a check fails, and the proofs say nothing about that case.
