@@ -81,5 +81,5 @@ and the sinking speeds with the code, so tests check those against amounts worke
   though not for every sequence of them.
 
 ## What's checked as it runs
-Sums and indexes are checked for overflow, and so are the ranges of the flows and levels. The program
-stops if such a check fails, and the proofs say nothing about that case.
+Sums and indexes are checked for overflow, and so are the ranges of the flows and levels. A check that
+fails is a panic, and the proofs say nothing about that case.
