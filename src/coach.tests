@@ -138,3 +138,28 @@ test "when a storm has flushed out the microbes, the coach asks for the pump bef
   practice.run(town.next_storm(1, 0).start + 3 * hour - practice.now)
   expect practice.plant.aeration.waste > 25.0 and advise(practice) == :storm_pumping
 }
+
+test "the coach doesn't call it dry in the middle of a shower" {
+  var practice = coached(6, 14)
+  while practice.now < 15 * day + 2 * hour {
+    is_raining = town.next_storm(6, practice.now).flow_at(practice.now) > 0
+    advice = advise(practice)
+    expect not (is_raining and advice.text.contains("it's dry"))
+
+    if remedy(advice) is some((control, turn)) { practice.turn(control, turn) }
+    practice.run(15)
+  }
+
+  expect town.storm_forecast(6, practice.now).starts_with("shower now")
+}
+
+test "the coach doesn't blame the rain for sludge that piled up on a dry day" {
+  var practice = Practice.new(1)
+  practice.turn_fully(:return_pump, :down)
+  practice.run(8 * hour)
+  while advise(practice) is :sludge_piling { practice.turn(:return_pump, :up) }
+
+  expect town.storm_forecast(1, practice.now) == "storm in 1 d 20 h"
+  expect practice.plant.settling.is_outrun(settling.feed_layer - 1, practice.flows())
+  expect not advise(practice).text.contains("rain")
+}
