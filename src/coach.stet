@@ -35,6 +35,21 @@ pub table remedy(advice: Advice) -> (Control, Turn)? {
   :washed_out or :ride_it_out or :steady            => none
 }
 
+// Whether what this advice says of the weather and the holidays agrees with the forecast.
+spec fn agrees_with_forecast(advice: Advice, seed: town.Seed, now: calendar.Time) -> Bool {
+  until_rain = town.next_storm(seed, now).start - now
+  match advice {
+    :spare_pumping => until_rain > 0
+    :ride_it_out => until_rain <= 0
+    :storm_pumping => until_rain <= hour
+    :thin_for_rain => until_rain < 2 * day
+    :keep_for_rush => town.next_holiday(now).start - now < day
+    :rush_pumping | :rush_air => town.day_kind(now) is :homecoming
+    :washed_out | :choking | :feasting | :sludge_piling => true
+    :too_few | :too_many | :spare_air | :steady => true
+  }
+}
+
 // The oxygen that's enough and not wasteful, in milligrams a liter.
 pub const low_oxygen = 1.2
 pub const high_oxygen = 3.0
@@ -73,6 +88,8 @@ fn plan(practice: Practice) -> Plan {
 // Advice on a slow control has to be about its setting. If it were only about the population, it
 // would go on asking for more long after the pump was doing enough.
 fn discard_advice(practice: Practice) -> Advice? {
+  claim if result is some(advice) { agrees_with_forecast(advice, practice.seed, practice.now) }
+
   aim = plan(practice)
   usual = controls.Controls {}.discard
   wanted = (usual + (practice.plant.mass() - aim.grams) / 100_000).clamp(0, controls.top_notch)
@@ -89,6 +106,8 @@ fn discard_advice(practice: Practice) -> Advice? {
 }
 
 pub fn advise(practice: Practice) -> Advice {
+  claim agrees_with_forecast(result, practice.seed, practice.now)
+
   plant = practice.plant
   set = practice.controls
   if plant.mass() < washed_out_grams { return :washed_out }
