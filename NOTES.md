@@ -40,7 +40,8 @@
 - A shift is `cloudy` if it misses the clarity limit, else `dirty` if it misses the waste limit, else
   `costly` if it's over its power budget, and else `good`. It's judged on the whole numbers shown.
 - The coach plans for rain from two days before it until it stops, and for the rush after a holiday
-  from 04:00 that day. It puts the permit before the power budget.
+  from 04:00 that day. It puts the permit before the power budget, and never eases off the return
+  pump while it's raining.
 - The power budget follows the sewage: 8 kW, plus 0.35 kWh a kilogram of waste, plus 0.04 kWh a m³.
 - The controls work on the tanks' page and the trends page. The trends go back a fortnight.
 - The plant waits while the window is too small to show it.

@@ -118,11 +118,12 @@ pub fn advise(practice: Practice) -> Advice {
   if has_air_left and plant.aeration.oxygen < low_oxygen { return :choking }
 
   storm = town.next_storm(practice.seed, practice.now)
-  is_wet = storm.strength is not :shower and practice.now >= storm.start - hour
+  is_raining = practice.now >= storm.start
+  is_stormy = storm.strength is not :shower and practice.now >= storm.start - hour
   is_rush = town.day_kind(practice.now) is :homecoming and practice.now % day >= rush_start
   settled_percent = plant.settling.mass() * 100 / plant.mass()
   if set.return_pump < storm_return_notch {
-    if is_wet { return :storm_pumping }
+    if is_stormy { return :storm_pumping }
     if is_rush { return :rush_pumping }
     if settled_percent > (if is_overfed { 18 } else { 30 }) { return :sludge_piling }
   }
@@ -134,12 +135,12 @@ pub fn advise(practice: Practice) -> Advice {
   if not is_overfed {
     if plant.aeration.oxygen > high_oxygen and set.air > least_air { return :spare_air }
 
-    is_calm = not is_wet and not is_rush
+    is_calm = not is_raining and not is_stormy and not is_rush
     if is_calm and settled_percent < 20 and set.return_pump > dry_return_notch {
       return :spare_pumping
     }
   }
 
   is_rising = plant.settling.is_outrun(settling.feed_layer - 1, practice.flows())
-  if is_rising { :ride_it_out } else { :steady }
+  if is_raining and is_rising { :ride_it_out } else { :steady }
 }
