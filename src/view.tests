@@ -241,6 +241,18 @@ test "the trends page charts a change of air, and the oxygen's answer below it" 
   expect desk.shows(["1 h a column"]) and desk.screen.lines()[5].ends_with(" █▁")
 }
 
+test "on the smallest screen, the trends show that the air was off thirteen days ago" {
+  var desk = Desk.new()
+  desk.press("a".repeat(10))
+  desk.state.practice.run(calendar.day)
+  desk.press("A".repeat(10))
+  desk.state.practice.run(13 * calendar.day)
+  desk.press("\tzz")
+
+  lines = desk.screen.lines()
+  expect lines[4].starts_with("▸ Air") and lines[5].contains("▁▁▁")
+}
+
 test "the reports page follows the latest shift, unless an earlier one is chosen" {
   var desk = Desk.new()
   desk.press("\t\t")
