@@ -253,6 +253,28 @@ test "on the smallest screen, the trends show that the air was off thirteen days
   expect lines[4].starts_with("▸ Air") and lines[5].contains("▁▁▁")
 }
 
+type ExtraColumns = Int where 0 <= it <= 60
+type Quarters = Int where 0 <= it <= 2 * 24 * 4
+
+test "at any width and any time, some zoom charts the whole of the last fortnight" (
+  extra: ExtraColumns,
+  quarters: Quarters,
+) {
+  var desk = Desk.new((min_columns + extra, min_rows))
+  desk.state.practice.run(14 * calendar.day + quarters * 15)
+  desk.press("\t")
+
+  // The air stays at half, which fills the lower row of its chart.
+  var longest = 0
+  for _ in app.Zoom.all {
+    bars = desk.screen.lines()[5].count("█")
+    longest = max(longest, bars * desk.state.zoom.minutes_a_column)
+    desk.press("z")
+  }
+
+  expect longest >= 14 * calendar.day
+}
+
 test "the reports page follows the latest shift, unless an earlier one is chosen" {
   var desk = Desk.new()
   desk.press("\t\t")
