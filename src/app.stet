@@ -17,10 +17,11 @@ pub table Speed | minutes_a_beat: Size | title: Str {
 pub type Page = plant | trends | reports
 pub type Dialog = briefing | restart
 
+// The farthest zoom fits a fortnight on the smallest screen.
 pub table Zoom | minutes_a_column: Int | minutes_a_tick: Int {
   hours        | 15                    | 3 * hour
   days         | hour                  | 12 * hour
-  weeks        | 4 * hour              | 24 * hour
+  weeks        | 6 * hour              | 48 * hour
 }
 
 pub data App {
