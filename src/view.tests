@@ -365,6 +365,21 @@ test "the plant waits during the briefing, which fits on the smallest screen" {
   expect desk.shows(["Your job", "Mon 06:10"])
 }
 
+// A spill carries far more to the river than it takes off the gauge's average.
+test "the briefing says that the permit is on a shift's water mixed together, as it is" {
+  var run = Practice.new(1), gauged = 0
+  run.run(54 * 8 * hour)
+  for _ in 0..8 * hour {
+    gauged += run.reading().clarity
+    run.run(1)
+  }
+
+  expect gauged / (8 * hour) > 2 * report.permit_clarity and run.reports[54].verdict() is :cloudy
+
+  desk = Desk.at_briefing()
+  expect desk.shows(["mixed together", "60 cm", "25 mg/L"]) and not desk.shows(["average"])
+}
+
 test "starting again asks first, and brings back the same weather" {
   var desk = Desk.new()
   desk.state = App { ..App.new(7), dialog: none }
