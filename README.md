@@ -20,7 +20,8 @@ It needs a UTF-8 terminal of at least 80 by 24, and opens with a briefing.
 | n, ? and q | Start again, show the briefing, and quit |
 
 Each 8-hour shift gets a report of its water clarity, waste, power and microbes lost over the rim.
-It meets the permit if it averages at least 60 cm of clarity and at most 25 mg/L of waste. A coach
+It meets the permit if all its water, mixed together, has at least 60 cm of clarity and at most
+25 mg/L of waste. So a short spill over the rim can fail a shift whose gauge was mostly clear. A coach
 suggests what to do next. The coach is safe more than thrifty, so try to beat its power bill.
 
 For a first lesson, press `a` five times, then Tab, and watch how long the oxygen, the waste and the

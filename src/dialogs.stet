@@ -26,8 +26,8 @@ fn briefing(edit state: App) {
     })
 
     ui.text(
-      "Each 8-hour shift should average at least {report.permit_clarity} cm of clarity and at most "
-        + "{report.permit_waste} mg/L of waste, within its power budget."
+      "Each 8-hour shift's water, mixed together, needs at least {report.permit_clarity} cm of "
+        + "clarity and at most {report.permit_waste} mg/L of waste. Keep within the power budget."
     )
 
     ui.column(() => {

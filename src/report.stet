@@ -5,7 +5,7 @@ import ./plant { Ledger, Sewage }
 
 pub const shift_length = 8 * hour
 
-// The permit limits the averages of the water that a shift sends to the river. The clarity is in
+// The permit is on all the water that a shift sends to the river, mixed together. The clarity is in
 // centimeters, and the waste in milligrams a liter.
 pub const permit_clarity = 60
 pub const permit_waste = 25
