@@ -47,6 +47,8 @@ clarity each take to notice.
 **The controls**
 - A pump that's off discards or returns no microbes. Each pump takes from the floor the sludge that's
   in the water it's set to move, give or take a gram a minute. The aeration tank gets the air that's set.
+- Microbes leave the aeration tank in proportion to the water that flows through it. It gets back just
+  what the return pump takes.
 - Turning a control changes nothing in the tanks until time passes.
 - A beat of the clock changes nothing while the plant is paused or a dialog is open. Otherwise it
   moves the plant's clock on by the speed's minutes.
@@ -70,7 +72,6 @@ and the sinking speeds with the code, so tests check those against amounts worke
 
 ## What's only tested
 - How fast microbes eat and grow, how many fail to clump, and the levels of oxygen and waste.
-- How much sludge flows on to the settling tank, and that what's returned reaches the aeration tank.
 - The power that each control draws, the clarity in centimeters, and the rounded average of the waste.
 - The forecast's wording, the keys, and all that's drawn on the screen.
 - That speeds, pauses and pages don't change the result.

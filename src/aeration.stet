@@ -54,10 +54,15 @@ pub fn AerationTank.take_back(edit self, returned: Grams) {
 // What became of the microbes in a minute. The floc and the specks went on to the settling tank.
 pub data Minute { grown: Grams, decayed: Grams, floc: Grams, specks: Grams }
 
+// For claims: the tank is well mixed, so a minute's flow takes its share of the microbes.
+pub spec fn flushed(grams: Int, flow: Int) -> Int { grams * flow / (60 * 1000 * volume_m3) }
+
 // Lets one minute pass.
 pub fn AerationTank.bubble(edit self, feed: Feed, air: AirPercent) -> Minute {
   claim @microbes == old @microbes + result.grown - result.decayed - result.floc - result.specks
   claim result.decayed == microbes.dying(old @microbes, decay_pace(@oxygen))
+  claim result.floc + result.specks
+    == flushed(old @microbes + result.grown - result.decayed, feed.flow)
   claim result.specks
     == (result.floc + result.specks) * specks_per_million(@waste, @oxygen, air) / 1_000_000
 

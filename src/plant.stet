@@ -96,8 +96,13 @@ pub fn Plant.run_minute(edit self, sewage: Sewage, controls: Controls) -> Ledger
   claim if rise <= settling.sinking_speed(top) { result.overflowed <= old @settling.specks }
   claim if rise > settling.sinking_speed(top) and top >= 18_000 { result.overflowed > 0 }
 
-  // With the return pump off, the aeration tank gains nothing but its own growth.
-  claim if controls.return_pump == 0 { @aeration.microbes <= old @aeration.microbes + result.grown }
+  // Microbes leave the aeration tank with the water, and only the return pump brings any back.
+  spec returned = sludge.pumped(water) - sludge.pumped_away(water)
+  claim if controls.return_pump == 0 { returned == 0 }
+  claim {
+    alive = old @aeration.microbes + result.grown - (result.decayed - sludge.dying(water))
+    @aeration.microbes == alive - aeration.flushed(alive, sewage.flow + water.returned) + returned
+  }
 
   // The aeration tank gets the air that's set, and the water that the sewer and the pump bring.
   claim before AerationTank.bubble(_, fed, air) {
