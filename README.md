@@ -46,7 +46,8 @@ clarity each take to notice.
 
 **The controls**
 - A pump that's off discards or returns no microbes. Each pump takes from the floor the sludge that's
-  in the water it's set to move, give or take a gram a minute. The aeration tank gets the air that's set.
+  in the water it's set to move, give or take a gram a minute.
+- The aeration tank gets the air that's set, and the water and the waste that the town sends.
 - Microbes leave the aeration tank in proportion to the water that flows through it. It gets back just
   what the return pump takes.
 - Turning a control changes nothing in the tanks until time passes.
@@ -66,6 +67,7 @@ clarity each take to notice.
 - A storm stays in the forecast until it's over, and no rain comes before it. At its height, a shower
   adds 160 m³/h, a storm 320 and a cloudburst 400. Rain never begins on the day after a holiday.
 - A holiday comes when it's forecast, with 30% of the usual waste, and the day after has 118%.
+  Rain adds 60 g of waste a m³ for its first three hours, and otherwise leaves the waste as it is.
 
 The proofs stop at those figures, and don't reach the words or the screen. They share the tanks' sizes
 and the sinking speeds with the code, so tests check those against amounts worked by hand.

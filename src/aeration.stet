@@ -65,6 +65,7 @@ pub fn AerationTank.bubble(edit self, feed: Feed, air: AirPercent) -> Minute {
     == flushed(old @microbes + result.grown - result.decayed, feed.flow)
   claim result.specks
     == (result.floc + result.specks) * specks_per_million(@waste, @oxygen, air) / 1_000_000
+  claim before AerationTank.eat_and_breathe(_, fed, blown) { identical(fed, feed) and blown == air }
 
   eaten = @eat_and_breathe(feed, air)
   grown = whole_grams(eaten * F64(volume_m3) * growth_per_waste)

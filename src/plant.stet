@@ -104,9 +104,13 @@ pub fn Plant.run_minute(edit self, sewage: Sewage, controls: Controls) -> Ledger
     @aeration.microbes == alive - aeration.flushed(alive, sewage.flow + water.returned) + returned
   }
 
-  // The aeration tank gets the air that's set, and the water that the sewer and the pump bring.
+  // The aeration tank gets the air that's set, and the water and the waste that the sewer and the
+  // pump bring.
   claim before AerationTank.bubble(_, fed, air) {
-    air == controls.air * 5 and fed.flow == sewage.flow + controls.return_pump * 20_000
+    pumped_waste = F64(water.returned) / 1000.0 * old @waste_out
+    air == controls.air * 5
+      and fed.flow == sewage.flow + controls.return_pump * 20_000
+      and identical(fed.waste_grams_an_hour, F64(sewage.waste_grams_an_hour) + pumped_waste)
   }
 
   flows = settling_flows(sewage, controls)

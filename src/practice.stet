@@ -91,9 +91,11 @@ pub fn Practice.run_minute(edit self) {
   claim @reports.size >= old @reports.size
   claim every i in 0..old @reports.size { identical(@reports[i], (old @reports)[i]) }
 
-  // The minute goes on its shift's report, with the town's sewage, the trainee's settings and the
-  // water that goes to the river.
+  // The plant gets the town's sewage and the trainee's settings.
   spec arriving = town.sewage(old @seed, old @now)
+  claim before Plant.run_minute(_, fed, set) { fed == arriving and set == old @controls }
+
+  // The minute goes on its shift's report, with those and the water that goes to the river.
   spec water = plant.settling_flows(arriving, old @controls)
   spec sludge = (old @plant).settling
   spec before = old @shift

@@ -149,6 +149,10 @@ pub proof fn storm_comes_as_forecast(seed: Seed, now: Time, later: Time) {
   claim if storm.start + 2 * hour <= later <= storm.end - 4 * hour {
     rain == promised(storm.strength)
   }
+
+  // The town's own waste still comes. Rain adds 60 grams a m³, for its first three hours.
+  spec scoured = if later < storm.start + 3 * hour { rain * 60 / 1000 } else { 0 }
+  claim sewage(seed, later).waste_grams_an_hour == dry_sewage(later).waste_grams_an_hour + scoured
 }
 
 // A holiday stays in the forecast until the day after it is over. It brings 30% of the usual waste,
