@@ -50,9 +50,10 @@ clarity each take to notice.
 - The aeration tank gets the air that's set, and the water and the waste that the town sends.
 - Microbes leave the aeration tank in proportion to the water that flows through it. It gets back just
   what the return pump takes.
-- Turning a control changes nothing in the tanks until time passes.
+- A turn moves just that control, by one notch, and stops at its ends. It changes nothing in the tanks
+  until time passes.
 - A beat of the clock changes nothing while the plant is paused or a dialog is open. Otherwise it
-  moves the plant's clock on by the speed's minutes.
+  moves the plant's clock on by the speed's minutes, and leaves the controls alone.
 
 **The reports**
 - Each shift report's books balance. It opens with what the one before closed with, and the latest

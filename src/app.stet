@@ -49,6 +49,9 @@ pub fn App.run_beat(edit self) {
     @practice.now == old @practice.now + (old @speed).minutes_a_beat
   }
 
+  // Only the trainee moves the controls, and the weather stays as it was chosen.
+  claim @practice.controls == old @practice.controls and @practice.seed == old @practice.seed
+
   if not @is_running() { return }
   @beats += 1
   @practice.run(@speed.minutes_a_beat)

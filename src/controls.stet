@@ -19,8 +19,17 @@ pub fn Controls.notch(self, control: Control) -> Notch {
   }
 }
 
+// Whether these are `before` with this one turn made, and no other control touched.
+pub spec fn Controls.is_turned(self, before: Controls, control: Control, turn: Turn) -> Bool {
+  was = before.notch(control)
+  @notch(control) == (if turn is :up { min(was + 1, 20) } else { max(was - 1, 0) })
+    and Control.all.all(other => other == control or @notch(other) == before.notch(other))
+}
+
 // Moves a control by one notch, unless it's at that end already.
 pub fn Controls.turn(edit self, control: Control, turn: Turn) {
+  claim @is_turned(old self, control, turn)
+
   notch = (@notch(control) + if turn is :up { 1 } else { -1 }).clamp(0, top_notch)
   match control {
     :air => @air = notch

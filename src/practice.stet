@@ -57,6 +57,8 @@ pub fn Practice.new(seed: Seed) -> Practice {
 }
 
 pub fn Practice.turn(edit self, control: Control, turn: Turn) {
+  claim @controls.is_turned(old @controls, control, turn)
+
   // The plant only answers as time passes.
   claim identical(self, Practice { ..old self, controls: @controls })
 
