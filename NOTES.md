@@ -4,12 +4,20 @@
 - SPEC.md gives no sizes, rates or limits. Those here are round textbook figures for a small town's
   plant, tuned so that each control matters. Nobody has checked them against a real plant.
 - SPEC.md lets microbe mass change only by growth, decay, removal and overflow. So sewage brings in
-  no microbes, and a population that has been washed out stays dead until the trainee starts again.
+  no microbes. A washed-out population grows back from a few kilograms in two or three weeks, and
+  from its last few hundred grams never does. Below 100 kg the coach only says to start again, which
+  clears the reports. Should it teach the recovery instead?
 - Should rain be able to begin on the day after a holiday? It could once. The best coach that a
   search found still missed the waste limit by 1 mg/L when a cloudburst began that morning, which
   broke rule 7. So that rain now comes a day early. It isn't known that no operator could cope.
-- Should the first storm always hurt a plant that's left alone? About one in twelve comes and goes
-  between 17:00 and 11:00, while the town sends little, and does no harm. Rule 7 is read as allowing that.
+- Should every storm hurt a plant that's left alone? About one first storm in twelve comes and goes
+  between 17:00 and 11:00, while the town sends little, and does no harm. Over a year, about half of the
+  later storms and a third of the cloudbursts do none. Rule 7 is read as allowing that.
+- How fast must a trainee be? Rule 7 is read as following the coach at a notch every 15 minutes. At
+  every 20, a rare shift breaks the permit. At 24, which is one beat of the top speed, one in 320 does.
+- Should the briefing warn against raising the return pump too soon? It says only "before the rain
+  arrives". A faster pump thins the sludge that's discarded, so the population builds up. Raised a
+  day early with nothing else changed, it can cloud the river in a first storm that it would have handled.
 
 ## Rules that must always hold
 1. No microbes appear or vanish. What's in the plant is what it started with, plus growth, less
@@ -25,7 +33,8 @@
 
 ## Other rules
 - A practice starts on a Monday at 06:00 and has no end. Nothing is saved. Quitting prints a line
-  that sums up the finished shifts.
+  that sums up the finished shifts. Its count "within budget" is of those that met the permit.
+- Starting again sets the plant running at the usual speed, even if it was paused.
 - Every four days bring one shower, storm or cloudburst, and the first is always a storm. The return
   pump can handle a storm, unless the population has been built up. A cloudburst can also need it
   thinned beforehand. Rain can last into the day after a holiday, but never begins on it.
@@ -35,13 +44,14 @@
   over the rim. There are more when the microbes are starved, short of oxygen, or torn by air above 60%.
 - Between two layers, floc sinks at the speed of the more crowded one.
 - Microbes decay in both tanks, and up to three times as fast in an aeration tank with no oxygen.
-  Decay is rounded to a gram a minute, so a well-aired tank or a layer with under 12 kg doesn't decay,
-  and nor do the specks in the settling tank.
+  Decay is rounded to a gram a minute, so it stops below about 12 kg in a layer or in a well-aired
+  aeration tank. The specks in the settling tank don't decay.
 - A shift is `cloudy` if it misses the clarity limit, else `dirty` if it misses the waste limit, else
   `costly` if it's over its power budget, and else `good`. It's judged on the whole numbers shown.
-- The coach plans for rain from two days before it until it stops, and for the rush after a holiday
-  from 04:00 that day. It puts the permit before the power budget, and never eases off the return
-  pump while it's raining.
+- The forecast shows one spell of rain at a time, so the next can appear with only 28 hours' notice.
+- The coach plans for the storm or cloudburst in the forecast, from two days before it until it stops,
+  and for the rush after a holiday from 04:00 that day. It puts the permit before the power budget,
+  and never eases off the return pump while it's raining.
 - The power budget follows the sewage: 8 kW, plus 0.35 kWh a kilogram of waste, plus 0.04 kWh a m³.
 - The controls work on the tanks' page and the trends page. The trends go back a fortnight.
 - The plant waits while the window is too small to show it.

@@ -117,6 +117,41 @@ test "the coach says so when the population is gone" {
   expect advise(practice) == :washed_out
 }
 
+test "a washed-out population grows back from a few kilograms, but not from its last grams" {
+  (days_neglected, recovers) = each((0, true), (1, true), (10, false))
+  var practice = Practice.new(1)
+  practice.turn_fully(:return_pump, :down)
+  practice.turn_fully(:discard, :up)
+  while advise(practice) is not :washed_out { practice.run(15) }
+  practice.run(days_neglected * day)
+  expect (practice.plant.mass() > 1000) == recovers
+
+  practice.turn_fully(:discard, :down)
+  for _ in 0..storm_return_notch { practice.turn(:return_pump, :up) }
+  practice.run(28 * day)
+  expect if recovers { practice.plant.mass() > 4_000_000 } else { practice.plant.mass() < 1000 }
+}
+
+// Leaves the plant alone through the first storm, but for raising the return pump this long before.
+fn pumped_ahead(seed: town.Seed, lead: Int) -> Practice {
+  var practice = Practice.new(seed)
+  practice.run(town.next_storm(seed, 0).start - lead - practice.now)
+  while practice.controls.return_pump < storm_return_notch { practice.turn(:return_pump, :up) }
+  practice.run(4 * day + calendar.opening_time - practice.now)
+  practice
+}
+
+test "the return pump alone can handle the first storm" (seed: town.Seed) {
+  expect pumped_ahead(seed, hour).breaches() == 0
+}
+
+test "raised a day early, the return pump builds up the population, and a storm can spill it" {
+  (early, timely) = (pumped_ahead(43, day), pumped_ahead(43, hour))
+  before_rain = (town.next_storm(43, 0).start - calendar.opening_time) / report.shift_length - 1
+  expect early.reports[before_rain].closing_mass > timely.reports[before_rain].closing_mass + 50_000
+  expect early.reports.any(each => each.verdict() is :cloudy) and timely.breaches() == 0
+}
+
 type Minutes = Int where 0 <= it <= 900
 
 test "the coach never asks for a turn that a control can't make" (
