@@ -32,8 +32,10 @@ clarity each take to notice.
 - No microbes appear or vanish. The tanks hold what they started with, plus the recorded growth,
   less the recorded decay, discard and overflow, to the gram. No tank or layer holds less than nothing.
 - Each gram goes under the right entry. Discard is what the discard pump took, overflow is what
-  crossed the rim, decay is what died in both tanks, and growth is the rest. Decay is 6% a day, and
-  one to three times that in the aeration tank. How that pace follows the oxygen is only tested.
+  crossed the rim, decay is what died in both tanks, and growth is the rest. That growth matches the
+  waste eaten is only tested.
+- Floc decays at 6% a day in the settling tank, and microbes at one to three times that in the aeration
+  tank, to the nearest gram a minute. How that pace follows the oxygen is only tested.
 
 **Settling**
 - The sinking speed of floc, which is clumped microbes, never rises with crowding.
@@ -69,6 +71,8 @@ clarity each take to notice.
   adds 160 m³/h, a storm 320 and a cloudburst 400. Rain never begins on the day after a holiday.
 - A holiday comes when it's forecast, with 30% of the usual waste, and the day after has 118%.
   Rain adds 60 g of waste a m³ for its first three hours, and otherwise leaves the waste as it is.
+- The coach gives advice that speaks of rain, dry weather or a holiday only when the forecast agrees.
+  That its advice is good is only tested.
 
 The proofs stop at those figures, and don't reach the words or the screen. They share the tanks' sizes
 and the sinking speeds with the code, so tests check those against amounts worked by hand.
@@ -79,11 +83,11 @@ and the sinking speeds with the code, so tests check those against amounts worke
 - The forecast's wording, the keys, and all that's drawn on the screen.
 - That speeds, pauses and pages don't change the result.
 - That attention pays. A trainee who follows the coach, at one notch every quarter of an hour, meets
-  the permit for five weeks on generated seeds, and for a year on two. At one notch every half hour,
-  that's too slow for some shifts. A plant that's left alone breaks its permit after each of the
-  first two holidays, and in the first storm unless that comes and goes overnight.
-  `slow/every_storm.stet` checks both for each of the 7,659 storms that the first 32 days can bring,
-  though not for every sequence of them.
+  the permit for five weeks on generated seeds, and for a year on two. A slower one can miss it.
+  `slow/every_storm.stet` coaches the plant through each of the 7,659 storms that the first 32 days
+  can bring, though not through every sequence of them.
+- That neglect doesn't. A plant that's left alone breaks its permit after each of the first two
+  holidays, and in the first storm unless that comes and goes overnight. Many later storms do it no harm.
 
 ## What's checked as it runs
 Sums and indexes are checked for overflow, and so are the ranges of the flows and levels. A check that
