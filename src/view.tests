@@ -380,6 +380,15 @@ test "the briefing says that the permit is on a shift's water mixed together, as
   expect desk.shows(["mixed together", "60 cm", "25 mg/L"]) and not desk.shows(["average"])
 }
 
+test "the briefing says when to raise the return pump, and warns against running it for days" {
+  desk = Desk.at_briefing()
+  expect desk.shows(["Raise it about an hour before the rain.", "fast for days", "storm can spill"])
+
+  // It's whole, and it leaves the forecast in sight.
+  expect desk.shows(["╭ Your job", "Microbes eat", "Press Enter", "─╯"]) and not desk.shows(["…"])
+  expect desk.shows(["Forecast  storm in 2 d 4 h"])
+}
+
 test "starting again asks first, and brings back the same weather" {
   var desk = Desk.new()
   desk.state = App { ..App.new(7), dialog: none }
