@@ -389,6 +389,29 @@ test "the briefing says when to raise the return pump, and warns against running
   expect desk.shows(["Forecast  storm in 2 d 4 h"])
 }
 
+// The times at which a trainee could raise the return pump for this storm, and be doing as the
+// briefing says. If it names no time, that's from the moment of reading it.
+fn Desk.times_briefed(self, storm: town.Storm) -> (Int, Int) {
+  if @shows(["about an hour before the rain"]) { return (storm.start - 90, storm.start - 30) }
+  (@state.practice.now, storm.start)
+}
+
+test "raising the return pump at any time that the briefing allows gets through the first storm" (
+  seed: town.Seed,
+) {
+  var desk = Desk.at_briefing()
+  desk.state.practice = Practice.new(seed)
+  (earliest, latest) = desk.times_briefed(town.next_storm(seed, 0))
+  desk.press("\r")
+
+  desk.state.practice.run(each(earliest, (earliest + latest) / 2, latest) - calendar.opening_time)
+  desk.press("R".repeat(7))
+  expect desk.shows(["240 m³/h"])
+
+  while desk.state.practice.reports.size < 12 { desk.state.practice.run(1) }
+  expect desk.state.practice.reports.all(shift => shift.verdict().meets_permit)
+}
+
 test "starting again asks first, and brings back the same weather" {
   var desk = Desk.new()
   desk.state = App { ..App.new(7), dialog: none }
