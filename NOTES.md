@@ -15,9 +15,6 @@
   later storms and a third of the cloudbursts do none. Rule 7 is read as allowing that.
 - How fast must a trainee be? Rule 7 is read as following the coach at a notch every 15 minutes. At
   every 20, a rare shift breaks the permit. At 24, which is one beat of the top speed, one in 320 does.
-- Should the briefing warn against raising the return pump too soon? It says only "before the rain
-  arrives". A faster pump thins the sludge that's discarded, so the population builds up. Raised a
-  day early with nothing else changed, it can cloud the river in a first storm that it would have handled.
 
 ## Rules that must always hold
 1. No microbes appear or vanish. What's in the plant is what it started with, plus growth, less
@@ -38,6 +35,8 @@
 - Every four days bring one shower, storm or cloudburst, and the first is always a storm. The return
   pump can handle a storm, unless the population has been built up. A cloudburst can also need it
   thinned beforehand. Rain can last into the day after a holiday, but never begins on it.
+- A faster return pump thins the sludge that's discarded, so the population builds up, and a storm can
+  spill it. The briefing warns of that, and says to raise the pump about an hour before the rain.
 - Every other weekend, from the first, is a holiday from Saturday to Monday, with 30% of the usual
   waste. The Tuesday after it has 118%.
 - A small share of microbes fail to clump, and sink at only 0.3 m/h, so an ordinary flow carries some

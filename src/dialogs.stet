@@ -11,7 +11,7 @@ pub fn show(edit state: App) {
 }
 
 fn briefing(edit state: App) {
-  ui.dialog("briefing", "Your job", width: :fixed(76), gap: 1, () => {
+  ui.dialog("briefing", "Your job", width: :fixed(80), gap: 1, () => {
     ui.text(
       "Microbes eat the town's waste (*) in the bubbling tank, then sink in the settling tank to be "
         + "pumped back. The more crowded a layer is, the slower it sinks. Where the rising water "
@@ -20,7 +20,8 @@ fn briefing(edit state: App) {
 
     ui.column(() => {
       topic("a A  Air", "Answers in minutes. Keep oxygen at about 2 mg/L.")
-      topic("r R  Return", "Answers in hours. Raise it before the rain arrives.")
+      topic("r R  Return", "Answers in hours. Raise it about an hour before the rain.")
+      topic("", "Running it fast for days builds up sludge a storm can spill.")
       topic("d D  Discard", "Answers in days. Too few microbes let waste through,")
       topic("", "and too many won't settle. Plan by the forecast.")
     })
@@ -35,9 +36,9 @@ fn briefing(edit state: App) {
       topic("Tab", "See the tanks, the trends or the shift reports.")
       topic("Space + -", "Pause, or change the speed.")
       topic("n ? q", "Start again, see this page, or quit.")
+      ui.label("Press Enter to take the shift.", style: styles.notice, align: :center)
     })
 
-    ui.label("Press Enter to take the shift.", style: styles.notice, align: :center)
     if ui.is_pressed(:enter) or ui.is_pressed(:escape) or ui.is_pressed(:char(' ')) {
       state.dialog = none
     }
