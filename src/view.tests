@@ -412,6 +412,47 @@ test "raising the return pump at any time that the briefing allows gets through 
   expect desk.state.practice.reports.all(shift => shift.verdict().meets_permit)
 }
 
+// Turns the return pump off and the discard pump to full at the opening, and waits for this day.
+fn Desk.draining_until(day_number: Int) -> Desk {
+  var desk = Desk.new()
+  desk.press("r".repeat(5) + "D".repeat(16))
+  desk.state.practice.run((day_number - 1) * calendar.day - calendar.opening_time)
+  desk.press("")
+  expect desk.shows(["Day {day_number} · ", " 00:00", " 0 m³/h", "10.0 m³/h"])
+  desk
+}
+
+test "the coach brings the plant back from 23 kg, and the reports are kept" {
+  var desk = Desk.draining_until(4), was_reassured = false
+  earlier = copy desk.state.practice.reports
+  expect desk.shows(["Microbes  23 kg"])
+  expect coach.remedy(coach.advise(desk.state.practice))
+    is some((:discard, :down) | (:return_pump, :up))
+
+  for _ in 0..28 * 24 * 4 {
+    advice = coach.advise(desk.state.practice)
+    expect not advice.text.contains("start again")
+    if coach.remedy(advice) is some((control, turn)) {
+      desk.state.turn(control, turn)
+    } else if not was_reassured {
+      desk.press("")
+      was_reassured = desk.shows(["growing back", "can take weeks"])
+    }
+
+    desk.state.practice.run(15)
+  }
+
+  run = desk.state.practice
+  expect was_reassured and run.plant.mass() >= 3_000_000
+  expect run.reports[earlier.size..].any(shift => shift.verdict().meets_permit)
+  expect run.reports[..earlier.size] == earlier
+}
+
+test "with 957 g left, the coach says to start again" {
+  desk = Desk.draining_until(5)
+  expect desk.state.practice.plant.mass() == 957 and desk.shows(["Press n to start again."])
+}
+
 test "starting again asks first, and brings back the same weather" {
   var desk = Desk.new()
   desk.state = App { ..App.new(7), dialog: none }
