@@ -108,6 +108,20 @@ fn discard_advice(practice: Practice) -> Advice? {
 pub fn advise(practice: Practice) -> Advice {
   claim agrees_with_forecast(result, practice.seed, practice.now)
 
+  // The coach gives up on a plant only when it has under 3 kg.
+  spec grams = practice.plant.mass()
+  claim (result is :washed_out) == (grams < 3000)
+
+  // It never costs a plant that's nearly empty more microbes, or leaves it to go on losing them.
+  claim if 3000 <= grams < 100_000 {
+    match remedy(result) {
+      some((control, turn)) => (turn is :down) == (control is :discard)
+      none => practice.controls.discard == 0
+        and practice.controls.return_pump > 0
+        and practice.controls.air > 0
+    }
+  }
+
   plant = practice.plant
   set = practice.controls
   if plant.mass() < washed_out_grams { return :washed_out }

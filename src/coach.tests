@@ -117,6 +117,50 @@ test "the coach says so when the population is gone" {
   expect advise(practice) == :washed_out
 }
 
+fn Practice.set(edit self, wanted: controls.Controls) {
+  for control in Control.all {
+    @turn_fully(control, :down)
+    for _ in 0..wanted.notch(control) { @turn(control, :up) }
+  }
+}
+
+// Pumps the microbes out of the plant, until it holds at most this many grams.
+fn Practice.drain_to(edit self, grams: Int) {
+  @turn_fully(:return_pump, :down)
+  @turn_fully(:discard, :up)
+  while @plant.mass() > grams { @run(1) }
+}
+
+type Fortnight = Int where 0 <= it <= 14 * day
+type Kilograms = Int where 20 <= it <= 3000
+
+test "from 20 kg up, at any time and from any settings, the coach has the plant back in 28 days" (
+  seed: town.Seed,
+  wait: Fortnight,
+  kilograms: Kilograms,
+  settings: controls.Controls,
+) {
+  set_time_limit(120s)
+  var practice = Practice.new(seed)
+  practice.run(wait)
+  practice.drain_to(each(20, kilograms) * 1000 + 200)
+  practice.set(settings)
+  expect practice.plant.mass() >= 20_000
+
+  deadline = practice.now + 28 * day
+  while practice.plant.mass() < 3_000_000 or not practice.has_just_passed() {
+    advice = advise(practice)
+    expect advice is not :washed_out and practice.now < deadline
+
+    if remedy(advice) is some((control, turn)) { practice.turn(control, turn) }
+    practice.run(15)
+  }
+}
+
+fn Practice.has_just_passed(self) -> Bool {
+  @reports.last() is some(last) and last.verdict().meets_permit
+}
+
 test "a washed-out population grows back from a few kilograms, but not from its last grams" {
   (days_neglected, recovers) = each((0, true), (1, true), (10, false))
   var practice = Practice.new(1)
