@@ -4,9 +4,7 @@
 - SPEC.md gives no sizes, rates or limits. Those here are round textbook figures for a small town's
   plant, tuned so that each control matters. Nobody has checked them against a real plant.
 - SPEC.md lets microbe mass change only by growth, decay, removal and overflow. So sewage brings in
-  no microbes. A washed-out population grows back from a few kilograms in two or three weeks, and
-  from its last few hundred grams never does. Below 100 kg the coach only says to start again, which
-  clears the reports. Should it teach the recovery instead?
+  no microbes.
 - Should rain be able to begin on the day after a holiday? It could once. The best coach that a
   search found still missed the waste limit by 1 mg/L when a cloudburst began that morning, which
   broke rule 7. So that rain now comes a day early. It isn't known that no operator could cope.
@@ -27,6 +25,9 @@
    for me, and the forecast doesn't lie.
 7. Paying attention pays. A plant that's left alone gets into trouble in storms and after holidays,
    and one that's looked after comes through.
+8. The coach never tells me to start again while 3 kg are left. If I start to follow it with 20 kg or
+   more, at a notch every 15 minutes, it never does. Within 28 days the plant then has 3,000 kg, and a
+   shift meets the permit.
 
 ## Other rules
 - A practice starts on a Monday at 06:00 and has no end. Nothing is saved. Quitting prints a line
@@ -51,6 +52,12 @@
 - The coach plans for the storm or cloudburst in the forecast, from two days before it until it stops,
   and for the rush after a holiday from 04:00 that day. It puts the permit before the power budget,
   and never eases off the return pump while it's raining.
+- From 3 kg to just under 100 kg in the plant, the coach teaches only the recovery: the discard pump
+  off, then the return pump up to 240 m³/h, then more air while that's off or the oxygen is under
+  1.2 mg/L. Then it says that the microbes are growing back. Under 3 kg it says to start again. It
+  goes by grams, so it can say that while the gauge rounds up to 3 kg.
+- A washed-out population grows back from a few kilograms in two or three weeks, and from its last few
+  hundred grams never does.
 - The power budget follows the sewage: 8 kW, plus 0.35 kWh a kilogram of waste, plus 0.04 kWh a m³.
 - The controls work on the tanks' page and the trends page. The trends go back a fortnight.
 - The plant waits while the window is too small to show it.

@@ -1,27 +1,31 @@
 // An old hand who looks at the gauges and the forecast, and says the one thing that matters most.
 import ./calendar { day, hour }
-import ./controls { Control, Turn }
+import ./controls { Control, Controls, Turn }
 import ./practice { Practice }
 import ./report
 import ./settling
 import ./town
 
-pub table Advice | is_urgent: Bool | text: Str {
-  washed_out     | true            | "Almost no microbes are left. Press n to start again."
-  choking        | true            | "The microbes are short of oxygen. Give them more air."
-  feasting       | true            | "Waste is getting through. The microbes eat faster with more air."
-  storm_pumping  | true            | "Rain pushes sludge into the settling tank. Pump it back faster."
-  sludge_piling  | true            | "Sludge is piling up in the settling tank. Pump it back faster."
-  rush_pumping   | true            | "The town is back. Pump faster, to get the microbes to the waste."
-  rush_air       | true            | "The town is back. Turn the air up before the waste peaks."
-  thin_for_rain  | false           | "The rain will outrun sludge this thick. Discard more now."
-  keep_for_rush  | false           | "You'll need every microbe after the holiday. Discard less."
-  too_few        | false           | "Discard less, or there will be too few microbes for the waste."
-  too_many       | false           | "Discard more, or the sludge will get too thick to settle."
-  spare_air      | false           | "There's oxygen to spare. Less air would save power."
-  spare_pumping  | false           | "The sludge is low and it's dry. Ease off the return pump."
-  ride_it_out    | false           | "The water is outrunning the sludge. Hold on until the rain eases."
-  steady         | false           | "Nothing to change. Give the plant time to answer."
+pub table Advice  | is_urgent: Bool | text: Str {
+  washed_out      | true            | "Almost no microbes are left. Press n to start again."
+  stop_discarding | true            | "Few microbes are left. Stop discarding, and they can grow back."
+  regrow_pumping  | true            | "Few microbes are left. Pump the sludge back, so that they can eat."
+  regrow_air      | true            | "Few microbes are left. Give them more air, so that they can grow."
+  growing_back    | false           | "The microbes are growing back. This can take weeks."
+  choking         | true            | "The microbes are short of oxygen. Give them more air."
+  feasting        | true            | "Waste is getting through. The microbes eat faster with more air."
+  storm_pumping   | true            | "Rain pushes sludge into the settling tank. Pump it back faster."
+  sludge_piling   | true            | "Sludge is piling up in the settling tank. Pump it back faster."
+  rush_pumping    | true            | "The town is back. Pump faster, to get the microbes to the waste."
+  rush_air        | true            | "The town is back. Turn the air up before the waste peaks."
+  thin_for_rain   | false           | "The rain will outrun sludge this thick. Discard more now."
+  keep_for_rush   | false           | "You'll need every microbe after the holiday. Discard less."
+  too_few         | false           | "Discard less, or there will be too few microbes for the waste."
+  too_many        | false           | "Discard more, or the sludge will get too thick to settle."
+  spare_air       | false           | "There's oxygen to spare. Less air would save power."
+  spare_pumping   | false           | "The sludge is low and it's dry. Ease off the return pump."
+  ride_it_out     | false           | "The water is outrunning the sludge. Hold on until the rain eases."
+  steady          | false           | "Nothing to change. Give the plant time to answer."
 }
 
 // The turn of a control that each piece of advice asks for.
@@ -33,6 +37,10 @@ pub table remedy(advice: Advice) -> (Control, Turn)? {
   :thin_for_rain or :too_many                       => (:discard, :up)
   :keep_for_rush or :too_few                        => (:discard, :down)
   :washed_out or :ride_it_out or :steady            => none
+  :stop_discarding                                  => (:discard, :down)
+  :regrow_pumping                                   => (:return_pump, :up)
+  :regrow_air                                       => (:air, :up)
+  :growing_back                                     => none
 }
 
 // Whether what this advice says of the weather and the holidays agrees with the forecast.
@@ -45,7 +53,8 @@ spec fn agrees_with_forecast(advice: Advice, seed: town.Seed, now: calendar.Time
     :thin_for_rain => until_rain < 2 * day
     :keep_for_rush => town.next_holiday(now).start - now < day
     :rush_pumping | :rush_air => town.day_kind(now) is :homecoming
-    :washed_out | :choking | :feasting | :sludge_piling => true
+    :washed_out | :stop_discarding | :regrow_pumping | :regrow_air | :growing_back => true
+    :choking | :feasting | :sludge_piling => true
     :too_few | :too_many | :spare_air | :steady => true
   }
 }
@@ -54,7 +63,9 @@ spec fn agrees_with_forecast(advice: Advice, seed: town.Seed, now: calendar.Time
 pub const low_oxygen = 1.2
 pub const high_oxygen = 3.0
 
-const washed_out_grams = 100_000
+// Under the first of these, the coach teaches the recovery. Under the second, it gives up.
+const depleted_grams = 100_000
+const washed_out_grams = 3000
 
 // Past the storm notch, the return pump costs much and gains little.
 const storm_return_notch = 12
@@ -91,7 +102,7 @@ fn discard_advice(practice: Practice) -> Advice? {
   claim if result is some(advice) { agrees_with_forecast(advice, practice.seed, practice.now) }
 
   aim = plan(practice)
-  usual = controls.Controls {}.discard
+  usual = Controls {}.discard
   wanted = (usual + (practice.plant.mass() - aim.grams) / 100_000).clamp(0, controls.top_notch)
   notch = practice.controls.discard
   if notch < wanted - 1 {
@@ -105,12 +116,26 @@ fn discard_advice(practice: Practice) -> Advice? {
   none
 }
 
+// The pumps come first, since they can lose microbes far faster than a lack of air can.
+fn recovery_advice(set: Controls, oxygen: F64) -> Advice {
+  if set.discard > 0 { return :stop_discarding }
+  if set.return_pump < storm_return_notch { return :regrow_pumping }
+
+  // So few microbes breathe so little that the oxygen lingers for hours after the air is off.
+  needs_air = set.air == 0 or oxygen < low_oxygen
+  if needs_air and set.air < controls.top_notch { :regrow_air } else { :growing_back }
+}
+
 pub fn advise(practice: Practice) -> Advice {
   claim agrees_with_forecast(result, practice.seed, practice.now)
 
   // The coach gives up on a plant only when it has under 3 kg.
   spec grams = practice.plant.mass()
   claim (result is :washed_out) == (grams < 3000)
+
+  // From there to 100 kg it teaches the recovery, and at no other time.
+  claim (result is :stop_discarding | :regrow_pumping | :regrow_air | :growing_back)
+    == (3000 <= grams < 100_000)
 
   // It never costs a plant that's nearly empty more microbes, or leaves it to go on losing them.
   claim if 3000 <= grams < 100_000 {
@@ -125,6 +150,7 @@ pub fn advise(practice: Practice) -> Advice {
   plant = practice.plant
   set = practice.controls
   if plant.mass() < washed_out_grams { return :washed_out }
+  if plant.mass() < depleted_grams { return recovery_advice(set, plant.aeration.oxygen) }
 
   // Clean water comes before the power bill.
   is_overfed = plant.aeration.waste > F64(report.permit_waste - 3)

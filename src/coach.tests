@@ -117,7 +117,7 @@ test "the coach says so when the population is gone" {
   expect advise(practice) == :washed_out
 }
 
-fn Practice.set(edit self, wanted: controls.Controls) {
+fn Practice.set(edit self, wanted: Controls) {
   for control in Control.all {
     @turn_fully(control, :down)
     for _ in 0..wanted.notch(control) { @turn(control, :up) }
@@ -138,7 +138,7 @@ test "from 20 kg up, at any time and from any settings, the coach has the plant 
   seed: town.Seed,
   wait: Fortnight,
   kilograms: Kilograms,
-  settings: controls.Controls,
+  settings: Controls,
 ) {
   set_time_limit(120s)
   var practice = Practice.new(seed)
@@ -161,12 +161,44 @@ fn Practice.has_just_passed(self) -> Bool {
   @reports.last() is some(last) and last.verdict().meets_permit
 }
 
+test recovery_advice {
+  Controls { air: 0, return_pump: 0, discard: 1 }, 0.0   => :stop_discarding
+  Controls { air: 0, return_pump: 11, discard: 0 }, 0.0  => :regrow_pumping
+  Controls { air: 0, return_pump: 12, discard: 0 }, 8.0  => :regrow_air
+  Controls { air: 19, return_pump: 12, discard: 0 }, 1.1 => :regrow_air
+  Controls { air: 1, return_pump: 12, discard: 0 }, 1.2  => :growing_back
+  Controls { air: 20, return_pump: 20, discard: 0 }, 0.0 => :growing_back
+}
+
+type FewKilograms = Int where 3 <= it <= 99
+
+test "when the coach says that the microbes are growing back, there are more a day later" (
+  seed: town.Seed,
+  wait: Fortnight,
+  kilograms: FewKilograms,
+  air: controls.Notch,
+) {
+  var practice = Practice.new(seed)
+  practice.run(wait)
+  practice.drain_to(kilograms * 1000 + 200)
+  practice.set(Controls { ..practice.controls, air })
+  while remedy(advise(practice)) is some((control, turn)) {
+    practice.turn(control, turn)
+    if control is :air { practice.run(15) }
+  }
+
+  if advise(practice) is not :growing_back { return }
+  before = practice.plant.mass()
+  practice.follow_coach(1)
+  expect practice.plant.mass() > before
+}
+
 test "a washed-out population grows back from a few kilograms, but not from its last grams" {
   (days_neglected, recovers) = each((0, true), (1, true), (10, false))
   var practice = Practice.new(1)
   practice.turn_fully(:return_pump, :down)
   practice.turn_fully(:discard, :up)
-  while advise(practice) is not :washed_out { practice.run(15) }
+  while practice.plant.mass() >= 100_000 { practice.run(15) }
   practice.run(days_neglected * day)
   expect (practice.plant.mass() > 1000) == recovers
 

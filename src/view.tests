@@ -448,6 +448,10 @@ test "the coach brings the plant back from 23 kg, and the reports are kept" {
   expect run.reports[..earlier.size] == earlier
 }
 
+test "all the coach's advice fits on the smallest screen" {
+  expect "Coach       {each(coach.Advice.all).text}".char_count() <= min_columns
+}
+
 test "with 957 g left, the coach says to start again" {
   desk = Desk.draining_until(5)
   expect desk.state.practice.plant.mass() == 957 and desk.shows(["Press n to start again."])
