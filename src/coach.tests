@@ -32,6 +32,24 @@ test "left alone, the plant clouds the river in the first storm and fouls it aft
   expect reports[8 * 3..].any(each => each.verdict() is :dirty)
 }
 
+test "left alone, the plant clouds the river on the evening of a first storm that was due overnight" {
+  (seed, from, until, clarity, waste) = each((16, 13, 3, 27, 24), (25, 12, 4, 25, 24))
+  shift = left_alone(u32(seed), 4).reports[7]
+  expect calendar.day_number(shift.start) == 3 and shift.name() == "evening"
+  expect (shift.verdict(), shift.clarity(), shift.waste_out()) == (:cloudy, clarity, waste)
+
+  storm = town.next_storm(u32(seed), calendar.opening_time)
+  expect (storm.start, storm.end) == (2 * day + from * hour, 3 * day + until * hour)
+}
+
+test "a first storm that reaches into the day stays where it was" {
+  storm = town.next_storm(10, calendar.opening_time)
+  expect (storm.start, storm.end) == (2 * day + 21 * hour, 3 * day + 14 * hour)
+
+  shift = left_alone(1, 4).reports[7]
+  expect (shift.verdict(), shift.clarity(), shift.waste_out()) == (:cloudy, 22, 25)
+}
+
 // A storm that comes and goes between 17:00 and 11:00 meets too little sewage to do harm.
 test "left alone in any weather, it suffers from a daytime storm and from every holiday" (
   seed: town.Seed,

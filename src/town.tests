@@ -96,6 +96,8 @@ test holiday_forecast {
   8 * day             => "the town is back: extra waste today"
 }
 
+expect storm_forecast(16, calendar.opening_time) == "storm in 2 d 7 h"
+
 test "the forecast counts down to a storm, and then to its end" {
   storm = next_storm(1, 0)
   expect storm_forecast(1, storm.start - 5 * hour) == "storm in 5 h"
