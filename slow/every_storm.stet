@@ -3,7 +3,7 @@
 // The storms before and after it are whatever its seed brings.
 //
 //     stet build slow/every_storm.stet -o tmp/every_storm && tmp/every_storm
-import /src/calendar { day, hour }
+import /src/calendar { day }
 import /src/coach
 import /src/practice { Practice }
 import /src/town { Seed, Storm }
@@ -40,16 +40,11 @@ fn comes_through_coached(seed: Seed) -> Bool {
   run.reports.all(shift => shift.verdict().meets_permit)
 }
 
-// Only a first storm that comes and goes overnight, while the town sends little, does no harm.
-// The evening after a holiday always does.
+// The first storm always does harm, and so does the evening after a holiday.
 fn suffers_alone(seed: Seed) -> Bool {
-  first = town.next_storm(seed, 0)
-  evening = first.start / day * day + 17 * hour
-  is_overnight = evening <= first.start and first.end <= evening + 18 * hour
-
   var run = Practice.new(seed)
   run.run(23 * day)
-  run.reports[..4 * 3].any(shift => shift.verdict() is :cloudy) != is_overnight
+  run.reports[..4 * 3].any(shift => shift.verdict() is :cloudy)
     and [8, 22].all(homecoming => run.reports[homecoming * 3 + 1].verdict() is :dirty)
 }
 

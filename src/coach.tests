@@ -50,16 +50,11 @@ test "a first storm that reaches into the day stays where it was" {
   expect (shift.verdict(), shift.clarity(), shift.waste_out()) == (:cloudy, 22, 25)
 }
 
-// A storm that comes and goes between 17:00 and 11:00 meets too little sewage to do harm.
-test "left alone in any weather, it suffers from a daytime storm and from every holiday" (
+test "left alone in any weather, it suffers from the first storm and from every holiday" (
   seed: town.Seed,
 ) {
-  first = town.next_storm(seed, 0)
-  evening = first.start / day * day + 17 * hour
-  is_overnight = evening <= first.start and first.end <= evening + 18 * hour
-
   reports = left_alone(seed, 23).reports
-  expect reports[..4 * 3].any(each => each.verdict() is :cloudy) != is_overnight
+  expect reports[..4 * 3].any(each => each.verdict() is :cloudy)
   for homecoming in [8, 22] {
     shift = reports[homecoming * 3 + 1]
     expect shift.name() == "evening" and shift.verdict() is :dirty
@@ -237,6 +232,29 @@ fn pumped_ahead(seed: town.Seed, lead: Int) -> Practice {
 
 test "the return pump alone can handle the first storm" (seed: town.Seed) {
   expect pumped_ahead(seed, hour).breaches() == 0
+}
+
+// One seed for each first storm that the town can send. Nothing else differs in the first four
+// days.
+fn seeds_for_every_first_storm() -> List<town.Seed> {
+  var seen = Set<town.Storm>(), seeds = List<town.Seed>()
+  for number in 0..10_000 {
+    known = seen.size
+    seen.add(town.next_storm(u32(number), 0))
+    if seen.size > known { seeds.push(u32(number)) }
+  }
+
+  seeds
+}
+
+test "every first storm clouds the river, unless the trainee follows the coach or pumps ahead" {
+  set_time_limit(120s)
+  seeds = seeds_for_every_first_storm()
+  expect seeds.filter(
+    seed => left_alone(seed, 4).reports.all(each => each.verdict() is not :cloudy)
+  ) == []
+  expect seeds.filter(seed => coached(seed, 4).breaches() > 0) == []
+  expect seeds.filter(seed => pumped_ahead(seed, hour).breaches() > 0) == []
 }
 
 test "raised a day early, the return pump builds up the population, and a storm can spill it" {

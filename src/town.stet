@@ -69,6 +69,13 @@ fn storm_of_spell(seed: Seed, spell: Size) -> Storm {
   claim if spell == 0 { result.strength is :storm }
   claim day_kind(result.start) is not :homecoming
 
+  // The first storm never fits between 17:00 and 11:00, whichever night that is.
+  claim every night in 0..4 {
+    spell > 0
+      or result.start < night * day + 17 * hour
+      or result.end > (night + 1) * day + 11 * hour
+  }
+
   var rng = random.stream(seed, spell)
   due = spell * spell_length + rng.between(30, 70) * hour
 
