@@ -8,9 +8,8 @@
 - Should rain be able to begin on the day after a holiday? It could once. The best coach that a
   search found still missed the waste limit by 1 mg/L when a cloudburst began that morning, which
   broke rule 7. So that rain now comes a day early. It isn't known that no operator could cope.
-- Should every storm hurt a plant that's left alone? About one first storm in twelve comes and goes
-  between 17:00 and 11:00, while the town sends little, and does no harm. Over a year, about half of the
-  later storms and a third of the cloudbursts do none. Rule 7 is read as allowing that.
+- Should every later storm hurt a plant that's left alone? Over a year, about half of the later storms
+  and a third of the cloudbursts do no harm. Rule 7 is read as allowing that.
 - How fast must a trainee be? Rule 7 is read as following the coach at a notch every 15 minutes. At
   every 20, a rare shift breaks the permit. At 24, which is one beat of the top speed, one in 320 does.
 
@@ -28,6 +27,8 @@
 8. The coach never tells me to start again while 3 kg are left. If I start to follow it with 20 kg or
    more, at a notch every 15 minutes, it never does. Within 28 days the plant then has 3,000 kg, and a
    shift meets the permit.
+9. On every seed, the first storm clouds the river if I leave the plant alone. It doesn't if I follow
+   the coach, or if I only raise the return pump to 240 m³/h an hour ahead.
 
 ## Other rules
 - A practice starts on a Monday at 06:00 and has no end. Nothing is saved. Quitting prints a line
@@ -36,6 +37,8 @@
 - Every four days bring one shower, storm or cloudburst, and the first is always a storm. The return
   pump can handle a storm, unless the population has been built up. A cloudburst can also need it
   thinned beforehand. Rain can last into the day after a holiday, but never begins on it.
+- A first storm that would begin at 17:00 or later, and be over by 11:00 the next day, comes six hours
+  earlier and lasts as long. The forecast gives the earlier time from the start.
 - A faster return pump thins the sludge that's discarded, so the population builds up, and a storm can
   spill it. The briefing warns of that, and says to raise the pump about an hour before the rain.
 - Every other weekend, from the first, is a holiday from Saturday to Monday, with 30% of the usual

@@ -84,10 +84,10 @@ and the sinking speeds with the code, so tests check those against amounts worke
 - That speeds, pauses and pages don't change the result.
 - That attention pays. A trainee who follows the coach, at one notch every quarter of an hour, meets
   the permit for five weeks on generated seeds, and for a year on two. A slower one can miss it.
-  `slow/every_storm.stet` coaches the plant through each of the 7,659 storms that the first 32 days
+  `slow/every_storm.stet` coaches the plant through each of the 7,629 storms that the first 32 days
   can bring, though not through every sequence of them.
 - That neglect doesn't. A plant that's left alone breaks its permit after each of the first two
-  holidays, and in the first storm unless that comes and goes overnight. Many later storms do it no harm.
+  holidays, and in the first storm. Many later storms do it no harm.
 
 ## What's checked as it runs
 Sums and indexes are checked for overflow, and so are the ranges of the flows and levels. A check that

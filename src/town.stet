@@ -78,15 +78,23 @@ fn storm_of_spell(seed: Seed, spell: Size) -> Storm {
 
   var rng = random.stream(seed, spell)
   due = spell * spell_length + rng.between(30, 70) * hour
+  length = rng.between(14, 22) * hour
+  is_overnight = due % day >= 17 * hour and due % day + length <= day + 11 * hour
 
-  // A first flush on top of the rush after a holiday is more than the coach can get the plant
-  // through, so that rain comes a day early.
-  start = if day_kind(due) is :homecoming { due - day } else { due }
-  end = start + rng.between(14, 22) * hour
+  start = if day_kind(due) is :homecoming {
+    // A first flush on top of the rush after a holiday is more than the coach can get the plant
+    // through.
+    due - day
+  } else if spell == 0 and is_overnight {
+    // The town sends so little at night that this storm would do no harm, and teach nothing.
+    due - 6 * hour
+  } else {
+    due
+  }
 
   // The first lesson is always a storm that the return pump can handle.
   strength: Strength = if spell == 0 { :storm } else { Strength.all[rng.below(Strength.all.size)] }
-  Storm { strength, start, end }
+  Storm { strength, start, end: start + length }
 }
 
 // The storm that's coming or under way.

@@ -36,6 +36,23 @@ test "the first storm comes on day 2 or 3, and adds water but little food" (seed
   expect sewage(seed, height) == Sewage { ..dry, flow: dry.flow + 320_000 }
 }
 
+// The weather as the seed draws it, with just the two moves that NOTES.md gives.
+test "only an overnight first storm, and rain that's due after a holiday, come early" (base: u16) {
+  for seed in u32(base)..u32(base) + 100 {
+    for spell in 0..8 {
+      var rng = random.stream(seed, spell)
+      (due, hours) = (spell * 96 + rng.between(30, 70), rng.between(14, 22))
+      strength = if spell == 0 { Strength.storm } else { Strength.all[rng.below(3)] }
+
+      is_overnight = due % 24 >= 17 and due + hours <= (due / 24 + 1) * 24 + 11
+      is_after_holiday = due / 24 % 14 == 8
+      start = due - if spell == 0 and is_overnight { 6 } else if is_after_holiday { 24 } else { 0 }
+      expect next_storm(seed, spell * 4 * day)
+        == Storm { strength, start: start * hour, end: (start + hours) * hour }
+    }
+  }
+}
+
 test "it rains when the forecast said that it would, and at no other time" (seed: Seed, now: u32) {
   forecast = next_storm(seed, now)
   expect now < forecast.end
