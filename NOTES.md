@@ -62,5 +62,7 @@
 - A washed-out population grows back from a few kilograms in two or three weeks, and from its last few
   hundred grams never does.
 - The power budget follows the sewage: 8 kW, plus 0.35 kWh a kilogram of waste, plus 0.04 kWh a m³.
+- The settling tank has ↑ arrows in just those layers, above the feed, where the rising water outruns
+  the floc.
 - The controls work on the tanks' page and the trends page. The trends go back a fortnight.
 - The plant waits while the window is too small to show it.

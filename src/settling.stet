@@ -223,6 +223,12 @@ pub fn SettlingTank.crowding_at(self, layer: Layer) -> Int {
 }
 
 pub fn SettlingTank.is_outrun(self, layer: Layer, flows: Flows) -> Bool {
+  // It's outrun just where the water at its top carries its floc up, which is never below the feed.
+  claim result == (layer < 4 and flows.current_at(layer) + sinking_speed(@floc[layer]) < 0)
+
+  // No floc goes over the rim without the top layer showing it.
+  claim if layer == 0 and @floc_escaping(flows) > 0 { result }
+
   layer < feed_layer and flows.rising_speed() > sinking_speed(@floc[layer])
 }
 
