@@ -64,5 +64,7 @@
 - The power budget follows the sewage: 8 kW, plus 0.35 kWh a kilogram of waste, plus 0.04 kWh a m³.
 - The settling tank has ↑ arrows in just those layers, above the feed, where the rising water outruns
   the floc.
+- A gauge turns red exactly when the oxygen is under 1.0 mg/L, the waste shown is over 25 mg/L, or the
+  clarity is under 60 cm. The oxygen is judged before it's rounded, so a red one can read 1.0.
 - The controls work on the tanks' page and the trends page. The trends go back a fortnight.
 - The plant waits while the window is too small to show it.

@@ -1,10 +1,11 @@
 import ./calendar { hour }
 import ./controls { Controls }
+import ./gauges { Gauge }
 import ./report
 import ./settling
 
 // A trainee at a terminal, with no real terminal or clock.
-type Desk { state: App, session: ui.Session, screen: Text = "" }
+type Desk { state: App, session: ui.Session, screen: Text = "", runs: List<List<Run>> = [] }
 
 fn Desk.at_briefing(size: (Int, Int) = (80, 24)) -> Desk {
   var desk = Desk { state: App.new(1), session: ui.Session.new(size) }
@@ -22,6 +23,7 @@ fn Desk.press(edit self, keys: Str) {
   @session.send_keys(keys)
   frame = @session.render((edit provider) => with ui.View = edit provider { show(edit @state) })
   @screen = frame.text()
+  @runs = frame.runs()
 }
 
 fn Desk.wait_beats(edit self, beats: Int) {
@@ -72,6 +74,67 @@ test "at any hour, the forecast and the gauges on the screen are the plant's own
 }
 
 fn thousands(amount: Int) -> Text { (F64(amount) / 1000.0).to_fixed(0).with_commas() }
+
+fn Desk.row_of(self, gauge: Gauge) -> Int {
+  shown = gauge.title.pad_end(10) + @state.practice.reading().text(gauge)
+  @screen.lines().find_where(line => line.contains(shown)) else panic("{shown} isn't on the screen")
+}
+
+fn Desk.red_text(self, row: Int) -> Text {
+  @runs[row].filter(run => run.style.color is :red).map(run => run.text).join("")
+}
+
+fn Desk.is_red(self, gauge: Gauge) -> Bool {
+  @red_text(@row_of(gauge)).contains(@state.practice.reading().text(gauge))
+}
+
+test "after an hour with no air, the oxygen is red on both pages, and with air it isn't" {
+  is_air_off = each(true, false)
+  var desk = Desk.new()
+  if is_air_off { desk.press("a".repeat(10)) }
+  desk.state.practice.run(hour)
+  for (key, page) in [("", "Aeration"), ("\t", "a column")] {
+    desk.press(key)
+    expect desk.shows(["Mon 07:00", page])
+    expect desk.shows(["Oxygen    0.0 mg/L"]) == is_air_off and desk.is_red(:oxygen) == is_air_off
+  }
+}
+
+// The oxygen and the waste both pass their limits and come back, and a storm clouds the river.
+test "on both pages, just the gauges that are alarming are red, and so are their charts' bars" (
+  seed: town.Seed,
+) {
+  var desk = Desk.new(), seen_red = Set<Gauge>()
+  desk.state.practice = Practice.new(seed)
+  desk.press("a".repeat(10))
+  while desk.state.practice.now < 4 * calendar.day {
+    if desk.state.practice.now == 12 * hour { desk.press("A".repeat(10)) }
+    desk.press("")
+    reading = desk.state.practice.reading()
+    for gauge in [Gauge.oxygen, :microbes, :waste_out, :clarity] {
+      expect desk.is_red(gauge) == reading.is_alarming(gauge)
+    }
+
+    desk.press("\t")
+    for gauge in Gauge.all {
+      expect desk.is_red(gauge) == reading.is_alarming(gauge)
+      if desk.is_red(gauge) { seen_red.add(gauge) }
+    }
+
+    // A minute later, that reading is the last bar of each chart, which has two rows.
+    desk.state.practice.run(1)
+    desk.press("")
+    for gauge in Gauge.all {
+      last_bar = desk.runs[desk.row_of(gauge) + 1].last() else panic("a chart has a bar")
+      expect (last_bar.style.color is :red) == reading.is_alarming(gauge)
+    }
+
+    desk.press("\t\t")
+    desk.state.practice.run(2 * hour - 1)
+  }
+
+  expect seen_red == Set.of([Gauge.oxygen, :waste_out, :clarity])
+}
 
 test "the arrows choose a control and set it" {
   var desk = Desk.new()
