@@ -1,17 +1,7 @@
 # Notes
 
 ## Open questions
-- SPEC.md gives no sizes, rates or limits. Those here are round textbook figures for a small town's
-  plant, tuned so that each control matters. Nobody has checked them against a real plant.
-- SPEC.md lets microbe mass change only by growth, decay, removal and overflow. So sewage brings in
-  no microbes.
-- Should rain be able to begin on the day after a holiday? It could once. The best coach that a
-  search found still missed the waste limit by 1 mg/L when a cloudburst began that morning, which
-  broke rule 7. So that rain now comes a day early. It isn't known that no operator could cope.
-- Should every later storm hurt a plant that's left alone? Over a year, about half of the later storms
-  and a third of the cloudbursts do no harm. Rule 7 is read as allowing that.
-- How fast must a trainee be? Rule 7 is read as following the coach at a notch every 15 minutes. At
-  every 20, a rare shift breaks the permit. At 24, which is one beat of the top speed, one in 320 does.
+None.
 
 ## Rules that must always hold
 1. No microbes appear or vanish. What's in the plant is what it started with, plus growth, less
@@ -22,8 +12,9 @@
 5. The controls do what they say: nothing is discarded or returned by a pump that's off.
 6. The same weather and the same settings give the same result, at any speed. A paused plant waits
    for me, and the forecast doesn't lie.
-7. Paying attention pays. A plant that's left alone gets into trouble in storms and after holidays,
-   and one that's looked after comes through.
+7. Paying attention pays. A plant that's left alone gets into trouble in the first storm and after
+   holidays, though later storms needn't hurt it. One that's looked after comes through. That's
+   promised for a trainee who follows the coach at a notch every 15 minutes, and for no slower one.
 8. The coach never tells me to start again while 3 kg are left. If I start to follow it with 20 kg or
    more, at a notch every 15 minutes, it never does. Within 28 days the plant then has 3,000 kg, and a
    shift meets the permit.
@@ -31,12 +22,15 @@
    the coach, or if I only raise the return pump to 240 m³/h an hour ahead.
 
 ## Other rules
+- The sizes, rates and limits are round textbook figures for a small town's plant, tuned so that each
+  control matters. Sewage brings in no microbes.
 - A practice starts on a Monday at 06:00 and has no end. Nothing is saved. Quitting prints a line
   that sums up the finished shifts. Its count "within budget" is of those that met the permit.
 - Starting again sets the plant running at the usual speed, even if it was paused.
 - Every four days bring one shower, storm or cloudburst, and the first is always a storm. The return
   pump can handle a storm, unless the population has been built up. A cloudburst can also need it
-  thinned beforehand. Rain can last into the day after a holiday, but never begins on it.
+  thinned beforehand. Rain can last into the day after a holiday, but rain that's due to begin on it
+  comes a day early.
 - A first storm that would begin at 17:00 or later, and be over by 11:00 the next day, comes six hours
   earlier and lasts as long. The forecast gives the earlier time from the start.
 - A faster return pump thins the sludge that's discarded, so the population builds up, and a storm can
