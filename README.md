@@ -23,6 +23,7 @@ Each 8-hour shift gets a report of its water clarity, waste, power and microbes 
 It meets the permit if all its water, mixed together, has at least 60 cm of clarity and at most
 25 mg/L of waste. So a short spill over the rim can fail a shift whose gauge was mostly clear. A coach
 suggests what to do next. The coach is safe more than thrifty, so try to beat its power bill.
+If you wash out nearly all the microbes, it teaches you to grow them back, as long as 3 kg are left.
 
 For a first lesson, press `a` five times, then Tab, and watch how long the oxygen, the waste and the
 clarity each take to notice.
@@ -45,6 +46,8 @@ clarity each take to notice.
 - Floc goes over the rim only when the rising water is faster than the top layer sinks, and it goes
   at the difference between those speeds, rounded down to a gram a minute. So some does go, if that
   layer has at least 300 mg/L. The same holds for loose specks at their own speed.
+- A layer counts as outrun just when it's above the feed and the water rises faster than its floc
+  sinks. That the arrows are drawn in those layers is only tested.
 
 **The controls**
 - A pump that's off discards or returns no microbes. Each pump takes from the floor the sludge that's
@@ -69,10 +72,17 @@ clarity each take to notice.
 **The forecast**
 - A storm stays in the forecast until it's over, and no rain comes before it. At its height, a shower
   adds 160 m³/h, a storm 320 and a cloudburst 400. Rain never begins on the day after a holiday.
+- The first storm never both begins at 17:00 or later and ends by 11:00 the next day. That such a storm
+  comes just six hours earlier, and that other weather stays put, is only tested.
 - A holiday comes when it's forecast, with 30% of the usual waste, and the day after has 118%.
   Rain adds 60 g of waste a m³ for its first three hours, and otherwise leaves the waste as it is.
-- The coach gives advice that speaks of rain, dry weather or a holiday only when the forecast agrees.
-  That its advice is good is only tested.
+
+**The coach**
+- It gives advice that speaks of rain, dry weather or a holiday only when the forecast agrees.
+- It says to start again exactly when under 3 kg of microbes are left, and teaches the recovery exactly
+  from there to just under 100 kg.
+- In a recovery it asks only for less discard, more return or more air. It doesn't stop asking while
+  the discard pump is on, or the return pump or the air is off. That its advice works is only tested.
 
 The proofs stop at those figures, and don't reach the words or the screen. They share the tanks' sizes
 and the sinking speeds with the code, so tests check those against amounts worked by hand.
@@ -80,7 +90,7 @@ and the sinking speeds with the code, so tests check those against amounts worke
 ## What's only tested
 - How fast microbes eat and grow, how many fail to clump, and the levels of oxygen and waste.
 - The power that each control draws, the clarity in centimeters, and the rounded average of the waste.
-- The forecast's wording, the keys, and all that's drawn on the screen.
+- The forecast's wording, the keys, and all that's drawn on the screen, with its arrows and red gauges.
 - That speeds, pauses and pages don't change the result.
 - That attention pays. A trainee who follows the coach, at one notch every quarter of an hour, meets
   the permit for five weeks on generated seeds, and for a year on two. A slower one can miss it.
@@ -88,6 +98,10 @@ and the sinking speeds with the code, so tests check those against amounts worke
   can bring, though not through every sequence of them.
 - That neglect doesn't. A plant that's left alone breaks its permit after each of the first two
   holidays, and in the first storm. Many later storms do it no harm.
+- That every first storm clouds the river if the plant is left alone, and doesn't if the trainee
+  follows the coach, or only raises the return pump to 240 m³/h an hour ahead. The tests play each one.
+- That the recovery works. From 20 kg up, on generated seeds, times and settings, a trainee who follows
+  the coach has 3,000 kg and a shift that meets the permit within 28 days.
 
 ## What's checked as it runs
 Sums and indexes are checked for overflow, and so are the ranges of the flows and levels. A check that
