@@ -100,15 +100,16 @@ test "after an hour with no air, the oxygen is red on both pages, and with air i
   }
 }
 
-// The oxygen and the waste both pass their limits and come back, and a storm clouds the river.
+// The first storm clouds the river, and then the air is off for twelve hours. In the other order,
+// enough microbes would die that some storms wouldn't spill.
 test "on both pages, just the gauges that are alarming are red, and so are their charts' bars" (
   seed: town.Seed,
 ) {
   var desk = Desk.new(), seen_red = Set<Gauge>()
   desk.state.practice = Practice.new(seed)
-  desk.press("a".repeat(10))
-  while desk.state.practice.now < 4 * calendar.day {
-    if desk.state.practice.now == 12 * hour { desk.press("A".repeat(10)) }
+  while desk.state.practice.now < 5 * calendar.day {
+    if desk.state.practice.now == 4 * calendar.day { desk.press("a".repeat(10)) }
+    if desk.state.practice.now == 4 * calendar.day + 12 * hour { desk.press("A".repeat(10)) }
     desk.press("")
     reading = desk.state.practice.reading()
     for gauge in [Gauge.oxygen, :microbes, :waste_out, :clarity] {
