@@ -20,12 +20,17 @@ None.
    shift meets the permit.
 9. On every seed, the first storm clouds the river if I leave the plant alone. It doesn't if I follow
    the coach, or if I only raise the return pump to 240 m³/h an hour ahead.
+10. Going back leaves no trace in the plant. However often I do it, my reports are those of a new
+    practice with the same turns at the same minutes, to the gram.
+11. The last try's figures are what really happened in it, and nothing that I do in the new try
+    changes them.
 
 ## Other rules
 - The sizes, rates and limits are round textbook figures for a small town's plant, tuned so that each
   control matters. Sewage brings in no microbes.
 - A practice starts on a Monday at 06:00 and has no end. Nothing is saved. Quitting prints a line
-  that sums up the finished shifts. Its count "within budget" is of those that met the permit.
+  that sums up the finished shifts. Its count "within budget" is of those that met the permit. A
+  further line counts the times that I went back since I last started again, if there were any.
 - Starting again sets the plant running at the usual speed, even if it was paused.
 - Every four days bring one shower, storm or cloudburst, and the first is always a storm. The return
   pump can handle a storm, unless the population has been built up. A cloudburst can also need it
@@ -62,3 +67,15 @@ None.
   clarity is under 60 cm. The oxygen is judged before it's rounded, so a red one can read 1.0.
 - The controls work on the tanks' page and the trends page. The trends go back a fortnight.
 - The plant waits while the window is too small to show it.
+- Going back puts me on the tanks' page, paused, with the controls as they were set for that shift's
+  first minute. The speed, the zoom, the chosen control and the choice of readings or differences stay.
+  Any finished shift will do, and after a year of practice it takes two seconds at most.
+- Going back again replaces the last try, unless no minute has run since I last went back. Either way,
+  the comparing starts from the shift that I last went back to. Starting again forgets the last try,
+  and brings back the readings.
+- A report's settings are those that the plant ran with for at least a minute.
+- In the very minute when I left the last try, its readings are what its gauges showed as I left, with
+  any turn that I'd just made. After that minute, each difference is a dash.
+- A column of a chart of differences is their mean, over the quarter hours in it that both tries ran.
+  The scale is the largest column in view, rounded up to the gauge's last digit, and is the same on both
+  sides of the zero line. A column that doesn't round to zero always has a bar.
