@@ -53,6 +53,26 @@ pub fn Controls.watts(self) -> Size {
   blower + pump + dryer
 }
 
+// The lowest and the highest notch that each control has had.
+pub data Extremes { lowest: Controls, highest: Controls }
+
+// `earlier` is none if `set` are the first settings.
+pub fn extremes(earlier: Extremes?, set: Controls) -> Extremes {
+  Extremes { lowest, highest } = earlier else return Extremes { lowest: set, highest: set }
+  Extremes {
+    lowest: Controls {
+      air: min(lowest.air, set.air),
+      return_pump: min(lowest.return_pump, set.return_pump),
+      discard: min(lowest.discard, set.discard),
+    },
+    highest: Controls {
+      air: max(highest.air, set.air),
+      return_pump: max(highest.return_pump, set.return_pump),
+      discard: max(highest.discard, set.discard),
+    },
+  }
+}
+
 test "a turn moves one control by one notch, and stops at the ends" (
   before: Controls,
   control: Control,

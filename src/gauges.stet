@@ -33,23 +33,32 @@ pub table gauge_of(control: Control) -> Gauge {
   :discard     => :discard
 }
 
+// A control's setting, in its gauge's unit.
+pub fn setting(set: Controls, control: Control) -> F64 {
+  match control {
+    :air => F64(set.air_percent())
+    :return_pump => F64(set.return_flow()) / 1000.0
+    :discard => F64(set.discard_flow()) / 1000.0
+  }
+}
+
+pub fn Gauge.figure(self, value: F64) -> Text { value.to_fixed(@places).with_commas() }
+
 pub fn Reading.value(self, gauge: Gauge) -> F64 {
   match gauge {
     :sewage => F64(@sewage_flow) / 1000.0
-    :air => F64(@controls.air_percent())
+    :air => setting(@controls, :air)
     :oxygen => @oxygen
-    :return_pump => F64(@controls.return_flow()) / 1000.0
+    :return_pump => setting(@controls, :return_pump)
     :settled => F64(@settled_grams) / 1000.0
-    :discard => F64(@controls.discard_flow()) / 1000.0
+    :discard => setting(@controls, :discard)
     :microbes => F64(@microbe_grams) / 1000.0
     :waste_out => @waste_out
     :clarity => F64(@clarity)
   }
 }
 
-pub fn Reading.text(self, gauge: Gauge) -> Text {
-  "{@value(gauge).to_fixed(gauge.places).with_commas()} {gauge.unit}"
-}
+pub fn Reading.text(self, gauge: Gauge) -> Text { "{gauge.figure(@value(gauge))} {gauge.unit}" }
 
 pub fn Reading.is_alarming(self, gauge: Gauge) -> Bool {
   match gauge {

@@ -3,6 +3,8 @@ import extra/term_ui as ui
 import extra/tui { Run }
 import ./app { App }
 import ./calendar
+import ./controls { Control, Extremes }
+import ./gauges
 import ./microbes
 import ./report { Report }
 import ./styles
@@ -74,7 +76,14 @@ fn shift_table(reports: [Report], chosen: Size) -> Size {
 }
 
 fn full_report(shift: Report) {
-  ui.panel(title(shift), height: :fit, padding: (1, 0), () => ui.row(gap: 3, () => {
+  ui.panel(title(shift), height: :fit, padding: (1, 0), () => {
+    figures(shift)
+    headed_line("Settings", settings(shift))
+  })
+}
+
+fn figures(shift: Report) {
+  ui.row(gap: 3, () => {
     ui.column(width: :fixed(31), () => {
       ledger_line("  Microbes before", shift.opening_mass)
       ledger_line("+ grown", shift.ledger.grown)
@@ -92,7 +101,23 @@ fn full_report(shift: Report) {
       ui.label("")
       ui.label(shift.verdict().meaning, style: styles.of_verdict(shift.verdict()))
     })
-  }))
+  })
+}
+
+// With the widest settings, this line just fits on the smallest screen.
+fn headed_line(heading: Str, text: Str) { ui.label("{heading.pad_end(10)}{text}") }
+
+fn settings(shift: Report) -> Text {
+  ran = shift.settings else panic("a finished shift has run")
+  "air {setting_range(ran, :air)}% · return {setting_range(ran, :return_pump)} m³/h"
+    + " · discard {setting_range(ran, :discard)} m³/h"
+}
+
+fn setting_range(ran: Extremes, control: Control) -> Text {
+  gauge = gauges.gauge_of(control)
+  lowest = gauge.figure(gauges.setting(ran.lowest, control))
+  highest = gauge.figure(gauges.setting(ran.highest, control))
+  if lowest == highest { lowest } else { "{lowest} to {highest}" }
 }
 
 fn ledger_line(name: Str, grams: microbes.Grams) {

@@ -109,6 +109,7 @@ pub fn Practice.run_minute(edit self) {
     waste_out: @plant.waste_out,
     watts: @controls.watts(),
     budget_watts: report.budget_watts(arriving),
+    controls: @controls,
   })
 
   if @now % history.interval == 0 { @history.add(@now, @reading()) }
@@ -121,6 +122,7 @@ pub fn Practice.run_minute(edit self) {
     waste_out: @plant.waste_out,
     watts: @controls.watts(),
     budget_watts: report.budget_watts(sewage),
+    controls: @controls,
   }
 
   @now += 1

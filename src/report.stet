@@ -1,5 +1,6 @@
 // The report on one shift, which builds up a minute at a time.
 import ./calendar { Time, hour }
+import ./controls { Controls, Extremes }
 import ./microbes { Grams }
 import ./plant { Ledger, Sewage }
 
@@ -28,7 +29,13 @@ pub fn budget_watts(sewage: Sewage) -> Size {
 }
 
 // What the meters read in one minute.
-pub data Meters { liters_out: Size, waste_out: F64, watts: Size, budget_watts: Size }
+pub data Meters {
+  liters_out: Size,
+  waste_out: F64,
+  watts: Size,
+  budget_watts: Size,
+  controls: Controls,
+}
 
 pub type Report {
   pub readonly start: Time,
@@ -40,6 +47,8 @@ pub type Report {
   pub readonly waste_out_milligrams: F64 = 0.0,
   pub readonly watt_minutes: Size = 0,
   pub readonly budget_watt_minutes: Size = 0,
+  // What the plant ran with, which is none until it has run for a minute.
+  pub readonly settings: Extremes? = none,
 }
   // The books balance.
   claim @closing_mass == @opening_mass + @ledger.gain()
@@ -59,6 +68,7 @@ pub fn Report.record(edit self, entries: Ledger, mass: Grams, meters: Meters) {
   @waste_out_milligrams += meters.waste_out * F64(meters.liters_out)
   @watt_minutes += meters.watts
   @budget_watt_minutes += meters.budget_watts
+  @settings = controls.extremes(@settings, meters.controls)
 }
 
 // Whether this report is `before` with one more minute on it, in which the meters read this.
@@ -69,6 +79,7 @@ pub spec fn Report.has_metered(self, before: Report, meters: Meters) -> Bool {
     and identical(@waste_out_milligrams, before.waste_out_milligrams + waste)
     and @watt_minutes == before.watt_minutes + meters.watts
     and @budget_watt_minutes == before.budget_watt_minutes + meters.budget_watts
+    and @settings == controls.extremes(before.settings, meters.controls)
 }
 
 pub spec fn Report.is_blank(self) -> Bool {
@@ -78,6 +89,7 @@ pub spec fn Report.is_blank(self) -> Bool {
     and identical(@waste_out_milligrams, 0.0)
     and @watt_minutes == 0
     and @budget_watt_minutes == 0
+    and @settings is none
 }
 
 table shift_name(start_hour: Int) -> Str {

@@ -1,7 +1,14 @@
 // A shift that sends out 1,000 liters a minute, with a power budget of 30 kW.
 fn steady_shift(solids_per_liter: Int, waste_out: F64, watts: Int) -> Report {
   var report = Report.new(6 * hour, 5_000_000)
-  meters = Meters { liters_out: 1000, waste_out, watts, budget_watts: 30_000 }
+  meters = Meters {
+    liters_out: 1000,
+    waste_out,
+    watts,
+    budget_watts: 30_000,
+    controls: Controls {},
+  }
+
   for _ in 0..shift_length {
     entries = Ledger { overflowed: solids_per_liter }
     report.record(entries, report.closing_mass - solids_per_liter, meters)
@@ -55,6 +62,7 @@ test "the average of the waste is by volume, and not by time" {
     waste_out: 10.0,
     watts: 0,
     budget_watts: 0,
+    controls: Controls {},
   })
 
   report.record(Ledger {}, 0, Meters {
@@ -62,6 +70,7 @@ test "the average of the waste is by volume, and not by time" {
     waste_out: 110.0,
     watts: 0,
     budget_watts: 0,
+    controls: Controls {},
   })
 
   expect report.waste_out() == 20

@@ -617,3 +617,28 @@ test "a year's reports still fit on the smallest screen" {
   desk.press("\t\t")
   expect desk.shows(["Day 365 Mon night", "/1095 shifts", "262,800 kWh"]) and not desk.shows(["…"])
 }
+
+test "a report gives the lowest and highest settings that the plant ran with, and no others" {
+  var desk = Desk.new()
+  desk.press("A")
+  desk.state.practice.run(hour)
+  desk.press("RRRrDd")
+  desk.state.practice.run(7 * hour - 1)
+  desk.press("rrr")
+  desk.state.practice.run(1)
+  desk.press("D\t\t")
+  expect desk.shows(["Settings  air 55% · return 80 to 140 m³/h · discard 2.0 m³/h"])
+
+  desk.state.practice.run(8 * hour)
+  desk.press("")
+  expect desk.shows(["Settings  air 55% · return 80 m³/h · discard 2.5 m³/h"])
+}
+
+test "the widest settings fit on the smallest screen" {
+  var desk = Desk.new()
+  desk.state.practice.run(hour)
+  desk.press("ARD".repeat(20))
+  desk.state.practice.run(7 * hour)
+  desk.press("\t\t")
+  expect desk.shows(["air 50 to 100% · return 100 to 400 m³/h · discard 2.0 to 10.0 m³/h"])
+}
