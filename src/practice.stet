@@ -17,6 +17,10 @@ pub type Practice {
   pub readonly shift: Report,
   pub readonly reports: List<Report> = [],
   pub readonly history: History = History.new(),
+  // The settings of each minute that ran with other ones than the minute before, and those of the
+  // latest minute. With the seed, that's all that it takes to play the practice again.
+  changes: Map<Time, Controls> = Map(),
+  last_settings: Controls = Controls {},
 }
   // Each shift opens with what the one before closed with, and the latest closes with what's in the
   // tanks.
@@ -113,6 +117,8 @@ pub fn Practice.run_minute(edit self) {
   })
 
   if @now % history.interval == 0 { @history.add(@now, @reading()) }
+  if @controls != @last_settings { @changes[@now] = @controls }
+  @last_settings = @controls
 
   sewage = @sewage()
   liters_out = @liters_out_a_minute()
@@ -140,5 +146,34 @@ pub fn Practice.run(edit self, minutes: Size) {
     invariant @now == old @now + done and @seed == old @seed and @controls == old @controls
 
     @run_minute()
+  }
+}
+
+// The practice as it stood when that minute was about to run. It's played again from Day 1, so
+// nothing that came later can leave a trace. A year takes about a tenth of a second.
+pub fn Practice.as_it_was(self, time: Time) -> Practice {
+  require calendar.opening_time <= time <= @now
+
+  var again = Practice.new(@seed)
+  again.replay(self, time)
+  again
+}
+
+// Runs on until that time, with the controls set as they were in `original`.
+pub fn Practice.replay(edit self, original: Practice, until: Time) {
+  require @now <= until <= original.now
+
+  @set_as_in(original)
+  while @now < until {
+    @run_minute()
+    @set_as_in(original)
+  }
+}
+
+fn Practice.set_as_in(edit self, original: Practice) {
+  @controls = if @now == original.now {
+    original.controls
+  } else {
+    original.changes.get(@now) else @last_settings
   }
 }

@@ -62,10 +62,7 @@ test "a report agrees with the gauges, through a storm" (seed: Seed, air: contro
 type Minutes = Int where 0 <= it <= 600
 type Move = turn(Control, Turn) | wait(Minutes)
 
-test "the reports add up to the plant's ledger, and to all the time that has passed" (
-  seed: Seed,
-  moves: List<Move>,
-) {
+fn played(seed: Seed, moves: [Move]) -> Practice {
   var practice = Practice.new(seed)
   for move in moves {
     match move {
@@ -74,10 +71,32 @@ test "the reports add up to the plant's ledger, and to all the time that has pas
     }
   }
 
+  practice
+}
+
+test "the reports add up to the plant's ledger, and to all the time that has passed" (
+  seed: Seed,
+  moves: List<Move>,
+) {
+  practice = played(seed, moves)
   var total = practice.shift.ledger
   for each in practice.reports { total = total.plus(each.ledger) }
   expect total == practice.plant.ledger
   expect practice.now == 6 * hour + practice.reports.size * 8 * hour + practice.shift.minutes
+}
+
+test "a practice as it was at any minute is the one that stopped there" (
+  seed: Seed,
+  earlier: List<Move>,
+  later: List<Move>,
+) {
+  stopped = played(seed, earlier)
+  whole = played(seed, earlier + [Move.wait(1)] + later)
+  var again = whole.as_it_was(stopped.now)
+  expect again == stopped
+
+  again.replay(whole, whole.now)
+  expect again == whole
 }
 
 test "a season at each extreme of the controls leaves every gauge readable" {
