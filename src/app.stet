@@ -15,7 +15,7 @@ pub table Speed | minutes_a_beat: Size | title: Str {
 }
 
 pub type Page = plant | trends | reports
-pub type Dialog = briefing | restart
+pub type Dialog = briefing | restart | go_back(shift: Size)
 
 // The farthest zoom fits a fortnight on the smallest screen.
 pub table Zoom | minutes_a_column: Int | minutes_a_tick: Int {
@@ -35,11 +35,24 @@ pub data App {
   beats: Size = 0,
   // With none, the reports page follows the latest shift.
   earlier_report: Size? = none,
+  times_gone_back: Size = 0,
 }
 
 pub fn App.new(seed: Seed) -> App { App { practice: Practice.new(seed) } }
 
 pub fn App.restart(edit self) { self = App { ..App.new(@practice.seed), dialog: none } }
+
+// Goes back to the start of the finished shift that has this position.
+pub fn App.go_back(edit self, shift: Size) {
+  require shift < @practice.reports.size
+
+  @practice = @practice.as_it_was(@practice.reports[shift].start)
+  @times_gone_back += 1
+  @page = :plant
+  @dialog = none
+  @is_paused = true
+  @earlier_report = none
+}
 
 pub fn App.is_running(self) -> Bool { not @is_paused and @dialog is none }
 

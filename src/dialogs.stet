@@ -1,13 +1,15 @@
-// The briefing and the question before a restart. The plant waits while either is open.
+// The briefing, and the questions before starting again or going back. The plant waits for each.
 import extra/term_ui as ui
 import extra/tui { Run }
 import ./app { App }
+import ./logbook
 import ./report
 import ./styles
 
 pub fn show(edit state: App) {
   if state.dialog is :briefing { briefing(edit state) }
   if state.dialog is :restart { restart(edit state) }
+  if state.dialog is :go_back(shift) { go_back(edit state, shift) }
 }
 
 fn briefing(edit state: App) {
@@ -55,8 +57,25 @@ fn restart(edit state: App) {
   ui.dialog("restart", "Start again?", gap: 1, () => {
     ui.text("You'll go back to day 1 with the same weather, and your reports will be cleared.")
     if ui.is_pressed(:char('y'), help: "start again") { state.restart() }
-    if ui.is_pressed(:escape, help: "carry on") or ui.is_pressed(:char('n')) { state.dialog = none }
-    if ui.is_pressed(:char('q')) { ui.quit() }
-    ui.key_help()
+    other_answers(edit state)
   })
+}
+
+fn go_back(edit state: App, shift: Size) {
+  name = logbook.title(state.practice.reports[shift])
+  ui.dialog("go back", "Go back?", width: :fixed(60), gap: 1, () => {
+    ui.text(
+      "You'll go back to the start of {name}.\n"
+        + "That shift and all later ones will leave your reports."
+    )
+
+    if ui.is_pressed(:char('y'), help: "go back") { state.go_back(shift) }
+    other_answers(edit state)
+  })
+}
+
+fn other_answers(edit state: App) {
+  if ui.is_pressed(:escape, help: "carry on") or ui.is_pressed(:char('n')) { state.dialog = none }
+  if ui.is_pressed(:char('q')) { ui.quit() }
+  ui.key_help()
 }

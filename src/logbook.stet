@@ -29,7 +29,7 @@ fn cell(shift: Report, heading: Heading) -> Text {
   }
 }
 
-fn title(shift: Report) -> Text {
+pub fn title(shift: Report) -> Text {
   "Day {calendar.day_number(shift.start)} {calendar.weekday(shift.start)} {shift.name()}"
 }
 
@@ -53,6 +53,7 @@ pub fn show(edit state: App) {
     return ui.spacer()
   }
 
+  if ui.is_pressed(:char('b')) { state.dialog = :go_back(chosen) }
   state.choose_report(shift_table(state.practice.reports, chosen))
   full_report(state.practice.reports[chosen])
   ui.text(tally(state.practice.reports), style: styles.strong)

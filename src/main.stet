@@ -43,6 +43,9 @@ fn main() -> u8 {
 
   reports = app.practice.reports
   if not reports.is_empty() { Console.print(logbook.tally(reports)) }
+  if app.times_gone_back > 0 {
+    Console.print("Went back {app.times_gone_back.with_noun("time", "times")}.")
+  }
 
   match ending {
     :quit => 0

@@ -28,6 +28,50 @@ test "the finished shifts are summed up at the end" {
   expect Stdout.out.ends_with("1/1 shifts met the permit, 1 within budget · 240 kWh · 10 kg lost\n")
 }
 
+// What was printed after the terminal was put back.
+fn parting_words() -> Text {
+  Stdout.out.utf8_lossy().cut_text("\x1b[?1049l").1 else panic("the terminal was not put back")
+}
+
+test "after going back to the first shift, quitting says only that" {
+  run_as_written()
+  Stdin.after(1s, "\r++")
+  Stdin.after(3550ms, "\t\tbyq")
+  expect main() == 0 and parting_words() == "Went back 1 time.\n"
+}
+
+test "starting again forgets the times that I went back" {
+  run_as_written()
+  Stdin.after(1s, "\r++")
+  Stdin.after(3550ms, "\t\tbyny++")
+  Stdin.after(6s, "q")
+  expect main() == 0
+  expect parting_words() == "1/1 shifts met the permit, 1 within budget · 240 kWh · 10 kg lost\n"
+}
+
+// At 1 h/s, each stretch runs for as many seconds as it has hours, and is paused half a beat later.
+test "after three tries at a storm, quitting sums up the last and counts the times gone back" {
+  run_as_written()
+  up = "\x1b[A"
+  Stdin.after(1s, "\r +")
+  var at = 2s
+  for (keys, hours) in [
+    ("", 72),
+    ("\t\t{up}{up}by", 3),
+    ("RRRRRRR", 21),
+    ("\t\t{up}byrrrrrrr", 16),
+  ] {
+    Stdin.after(at, "{keys} ")
+    Stdin.after(at + 1s * hours + 50ms, " ")
+    at += 1s * (hours + 1)
+  }
+
+  Stdin.after(at, "q")
+  expect main() == 0
+  expect parting_words()
+    == "8/9 shifts met the permit, 5 within budget · 2,197 kWh · 447 kg lost\nWent back 2 times.\n"
+}
+
 test "--seed chooses the weather" {
   run_as_written()
   Env.arguments = ["--seed", "9"]

@@ -56,7 +56,7 @@ fn full_screen(edit state: App) {
 table page_keys(page: app.Page) -> Str {
   :plant   => "↑↓ choose  ←→ set  tab trends"
   :trends  => "↑↓←→ set  z zoom  tab reports"
-  :reports => "↑↓ choose  tab plant"
+  :reports => "↑↓ choose  b go back  tab plant"
 }
 
 fn plant_page(edit state: App) {

@@ -39,6 +39,7 @@ const up = "\x1b[A"
 const down = "\x1b[B"
 const right = "\x1b[C"
 const left = "\x1b[D"
+const end = "\x1b[F"
 
 test "the first screen has the time, the forecast, the controls and the gauges" {
   desk = Desk.new()
@@ -641,4 +642,108 @@ test "the widest settings fit on the smallest screen" {
   desk.state.practice.run(7 * hour)
   desk.press("\t\t")
   expect desk.shows(["air 50 to 100% · return 100 to 400 m³/h · discard 2.0 to 10.0 m³/h"])
+}
+
+// Runs the plant until that hour of that day.
+fn Desk.run_until(edit self, day_number: Int, hours: Int) {
+  @state.practice.run((day_number - 1) * calendar.day + hours * hour - @state.practice.now)
+  @press("")
+}
+
+fn Desk.open(edit self, page: app.Page) {
+  while @state.page != page { @press("\t") }
+}
+
+// Chooses the shift that has this title on the reports page.
+fn Desk.choose(edit self, title: Str) {
+  @open(:reports)
+  @press(end)
+  for _ in 0..@state.practice.reports.size {
+    if @shows(["╭ {title} ─"]) { return }
+    @press(up)
+  }
+
+  panic("{title} has no report")
+}
+
+fn Desk.go_back_to(edit self, title: Str) {
+  @choose(title)
+  @press("b")
+  expect @shows(["Go back?", "the start of {title}."])
+  @press("y")
+}
+
+// The first storm was left to spill, and the trainee has gone back to its morning.
+fn Desk.back_before_storm() -> Desk {
+  var desk = Desk.new()
+  desk.run_until(4, 6)
+  desk.go_back_to("Day 3 Wed morning")
+  desk
+}
+
+test "going back pauses at the start of the chosen shift, and takes the later reports away" {
+  var desk = Desk.back_before_storm()
+  desk.wait_beats(3)
+  expect desk.shows(["Day 3 · Wed 06:00", "PAUSED", "Aeration", "5,045 kg", "storm in 4 h"])
+
+  desk.open(:reports)
+  expect desk.shows(["6/6 shifts met the permit, 4 within budget · 1,440 kWh · 47 kg lost"])
+  expect desk.shows(["╭ Day 2 Tue night ─", "b go back"]) and not desk.shows(["Day 3 Wed"])
+
+  desk.run_until(4, 6)
+  expect desk.shows(["╭ Day 3 Wed night ─"])
+}
+
+test "going back keeps the speed and the zoom, and sets the controls as for the first minute" {
+  var desk = Desk.new()
+  desk.run_until(1, 14)
+  desk.press("A")
+  desk.wait_beats(1)
+  desk.press("AR+\tz")
+  desk.run_until(1, 23)
+  desk.go_back_to("Day 1 Mon evening")
+  desk.press(" \t")
+  expect desk.shows(["Mon 14:00", "55 %", "100 m³/h", "1 h/s", "1 h a column"])
+}
+
+test "b does nothing with no finished shift, or on another page" {
+  (page, hours) = each((app.Page.reports, 13), (:plant, 14), (:trends, 14))
+  var desk = Desk.new()
+  desk.run_until(1, hours)
+  desk.open(page)
+  before = copy desk.state
+  desk.press("b")
+  expect desk.state == before
+}
+
+test "the plant waits while b asks, and Esc or n leaves everything as it was" {
+  var desk = Desk.new()
+  desk.run_until(1, 14)
+  desk.open(:reports)
+  (state, screen) = (copy desk.state, copy desk.screen)
+  desk.press("b")
+  desk.wait_beats(3)
+  expect desk.shows(["Go back?", "y go back"])
+
+  desk.session.send_event(each(:key(:escape, :plain), :key(:char('n'), :plain)))
+  desk.press("")
+  expect desk.state == state and desk.screen == screen
+}
+
+fn Desk.trends_at_every_zoom(edit self) -> List<List<List<Run>>> {
+  @open(:trends)
+  app.Zoom.all.map(_ => {
+    @press("z")
+    copy @runs
+  })
+}
+
+test "twenty days later, going back brings back the trends with their fortnight of charts" {
+  var desk = Desk.new()
+  desk.press(" ")
+  desk.run_until(20, 6)
+  first_time = desk.trends_at_every_zoom()
+  desk.run_until(40, 6)
+  desk.go_back_to("Day 20 Sat morning")
+  expect desk.trends_at_every_zoom() == first_time
 }
