@@ -1,6 +1,7 @@
 // The state of the interface, and what the trainee can do to it.
 import ./calendar { hour }
 import ./controls { Control, Turn }
+import ./last_try { LastTry }
 import ./practice { Practice }
 import ./town { Seed }
 
@@ -35,6 +36,7 @@ pub data App {
   beats: Size = 0,
   // With none, the reports page follows the latest shift.
   earlier_report: Size? = none,
+  last_try: LastTry? = none,
   times_gone_back: Size = 0,
 }
 
@@ -46,6 +48,13 @@ pub fn App.restart(edit self) { self = App { ..App.new(@practice.seed), dialog: 
 pub fn App.go_back(edit self, shift: Size) {
   require shift < @practice.reports.size
 
+  left = if @last_try is some(last) and last.went_back_to() == @practice.now {
+    last.left
+  } else {
+    Frozen.of(@practice)
+  }
+
+  @last_try = LastTry.new(left, shift)
   @practice = @practice.as_it_was(@practice.reports[shift].start)
   @times_gone_back += 1
   @page = :plant

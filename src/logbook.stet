@@ -1,10 +1,11 @@
 // The finished shifts: a row for each, and the chosen one's report in full.
 import extra/term_ui as ui
-import extra/tui { Run }
+import extra/tui { Run, Style }
 import ./app { App }
 import ./calendar
 import ./controls { Control, Extremes }
 import ./gauges
+import ./last_try { LastTry }
 import ./microbes
 import ./report { Report }
 import ./styles
@@ -40,11 +41,16 @@ fn kilograms(grams: microbes.Grams) -> Text {
 
 // All of the finished shifts in a line.
 pub fn tally(reports: [Report]) -> Text {
-  met = reports.count(shift => shift.verdict().meets_permit)
   good = reports.count(shift => shift.verdict() is :good)
+  "{permits_met(reports)}/{reports.size} shifts met the permit, {good} within budget · {costs(reports)}"
+}
+
+fn permits_met(reports: [Report]) -> Size { reports.count(shift => shift.verdict().meets_permit) }
+
+fn costs(reports: [Report]) -> Text {
   energy = reports.sum(shift => shift.kilowatt_hours()).with_commas()
   lost = ((reports.sum(shift => shift.ledger.overflowed) + 500) / 1000).with_commas()
-  "{met}/{reports.size} shifts met the permit, {good} within budget · {energy} kWh · {lost} kg lost"
+  "{energy} kWh · {lost} kg lost"
 }
 
 pub fn show(edit state: App) {
@@ -55,8 +61,18 @@ pub fn show(edit state: App) {
 
   if ui.is_pressed(:char('b')) { state.dialog = :go_back(chosen) }
   state.choose_report(shift_table(state.practice.reports, chosen))
-  full_report(state.practice.reports[chosen])
+  full_report(state.practice.reports[chosen], state.last_try?.report(chosen))
   ui.text(tally(state.practice.reports), style: styles.strong)
+  if state.last_try is some(last) { comparison(state.practice.reports, last) }
+}
+
+fn comparison(reports: [Report], last: LastTry) {
+  (mine, theirs) = last.compared(reports)
+  if mine.is_empty() { return }
+
+  ui.label("{mine.size.with_noun("compared shift", "compared shifts")}, from {title(mine[0])}:")
+  headed_line("This try", "{permits_met(mine)} met the permit · {costs(mine)}")
+  headed_line("Last try", "{permits_met(theirs)} met the permit · {costs(theirs)}", styles.last_try)
 }
 
 fn align(heading: Heading) -> ui.Align {
@@ -76,11 +92,25 @@ fn shift_table(reports: [Report], chosen: Size) -> Size {
   })
 }
 
-fn full_report(shift: Report) {
+fn full_report(shift: Report, last: Report?) {
   ui.panel(title(shift), height: :fit, padding: (1, 0), () => {
     figures(shift)
     headed_line("Settings", settings(shift))
+    if last is some(theirs) { last_try_figures(theirs) }
   })
+}
+
+fn last_try_figures(shift: Report) {
+  water = "clarity {cell(shift, :clarity)} · waste {cell(shift, :waste)}"
+  lines = [
+    "{cell(shift, :verdict)} · {water} · power {cell(shift, :power)}",
+    "over the rim {cell(shift, :lost)} · microbes after {kilograms(shift.closing_mass)} kg",
+    settings(shift),
+  ]
+
+  for at, line in lines {
+    headed_line(if at == 0 { "Last try" } else { "" }, line, styles.last_try)
+  }
 }
 
 fn figures(shift: Report) {
@@ -99,14 +129,16 @@ fn figures(shift: Report) {
       measure("Clarity", cell(shift, :clarity), "at least {report.permit_clarity}")
       measure("Waste out", cell(shift, :waste), "at most {report.permit_waste}")
       measure("Power", cell(shift, :power), "budget {shift.budget_kilowatt_hours()}")
-      ui.label("")
+      measure("Verdict", cell(shift, :verdict), "")
       ui.label(shift.verdict().meaning, style: styles.of_verdict(shift.verdict()))
     })
   })
 }
 
 // With the widest settings, this line just fits on the smallest screen.
-fn headed_line(heading: Str, text: Str) { ui.label("{heading.pad_end(10)}{text}") }
+fn headed_line(heading: Str, text: Str, style: Style = styles.plain) {
+  ui.label("{heading.pad_end(10)}{text}", style: style)
+}
 
 fn settings(shift: Report) -> Text {
   ran = shift.settings else panic("a finished shift has run")

@@ -8,6 +8,7 @@ pub const strong = Style { bold: true }
 pub const accent = Style { color: :cyan, bold: true }
 pub const notice = Style { color: :yellow }
 pub const alarm = Style { color: :red, bold: true }
+pub const last_try = Style { color: :cyan }
 
 pub table of_verdict(verdict: Verdict) -> Style {
   :good             => Style { color: :green }

@@ -689,6 +689,7 @@ test "going back pauses at the start of the chosen shift, and takes the later re
   desk.open(:reports)
   expect desk.shows(["6/6 shifts met the permit, 4 within budget · 1,440 kWh · 47 kg lost"])
   expect desk.shows(["╭ Day 2 Tue night ─", "b go back"]) and not desk.shows(["Day 3 Wed"])
+  expect not desk.shows(["compared"]) and not desk.shows(["Last try"])
 
   desk.run_until(4, 6)
   expect desk.shows(["╭ Day 3 Wed night ─"])
@@ -746,4 +747,105 @@ test "twenty days later, going back brings back the trends with their fortnight 
   desk.run_until(40, 6)
   desk.go_back_to("Day 20 Sat morning")
   expect desk.trends_at_every_zoom() == first_time
+}
+
+// The second try raises the return pump an hour before the rain.
+fn Desk.storm_retried() -> Desk {
+  var desk = Desk.back_before_storm()
+  desk.run_until(3, 9)
+  desk.press("R".repeat(7))
+  desk.run_until(4, 6)
+  desk
+}
+
+fn Desk.report_has_last_try(self) -> Bool { @shows(["│ Last try"]) }
+
+test "a compared shift's report gives both tries, and the page sums them up" {
+  var desk = Desk.storm_retried()
+  desk.choose("Day 3 Wed morning")
+  expect desk.shows(["Settings  air 50% · return 100 to 240 m³/h · discard 2.0 m³/h"])
+  expect desk.report_has_last_try()
+
+  desk.choose("Day 3 Wed evening")
+  expect desk.shows([
+    "Clarity    157 cm", "Waste out  18 mg/L", "Power      300 kWh", "Verdict    good",
+  ])
+  expect desk.ledger_grams("- over the rim") == 22_577
+  expect desk.ledger_grams("= Microbes after") == 5_086_639
+  expect desk.shows([
+    "│ Settings  air 50% · return 240 m³/h · discard 2.0 m³/h",
+    "│ Last try  cloudy · clarity 22 cm · waste 25 mg/L · power 240 kWh",
+    "│           over the rim 418.243 kg · microbes after 4,622.072 kg",
+    "│           air 50% · return 100 m³/h · discard 2.0 m³/h",
+    "\n3 compared shifts",
+    "This try  3 met the permit · 877 kWh · 53 kg lost",
+    "Last try  2 met the permit · 720 kWh · 439 kg lost",
+  ])
+
+  for name in ["morning", "evening", "night"] {
+    desk.choose("Day 2 Tue {name}")
+    expect not desk.report_has_last_try()
+  }
+}
+
+test "going back again replaces the last try" {
+  var desk = Desk.storm_retried()
+  desk.go_back_to("Day 3 Wed evening")
+  expect desk.shows([" 240 m³/h"])
+
+  desk.press("r".repeat(7))
+  desk.run_until(4, 6)
+  desk.choose("Day 3 Wed evening")
+  expect desk.ledger_grams("- over the rim") == 375_762
+  expect desk.shows([
+    "Clarity    24 cm",
+    "Verdict    cloudy",
+    "Settings  air 50% · return 100 m³/h",
+    "Last try  good · clarity 157 cm",
+    "over the rim 22.577 kg",
+    "\n2 compared shifts",
+    "This try  1 met the permit · 480 kWh · 383 kg lost",
+    "Last try  2 met the permit · 600 kWh · 36 kg lost",
+  ])
+}
+
+test "going back again before any time passes keeps the last try, and compares from further back" {
+  var desk = Desk.back_before_storm()
+  desk.go_back_to("Day 2 Tue morning")
+  desk.run_until(4, 14)
+  for at, shift in copy desk.state.practice.reports {
+    desk.choose(logbook.title(shift))
+    expect desk.shows(["\n6 compared shifts, from Day 2 Tue morning", "\n{logbook.title(shift)} "])
+    expect desk.report_has_last_try() == (3 <= at <= 8)
+    if desk.report_has_last_try() { expect desk.state.last_try?.report(at) == shift }
+  }
+}
+
+test "a single minute is enough to replace the last try" {
+  var desk = Desk.back_before_storm()
+  desk.press("- ")
+  desk.wait_beats(1)
+  expect desk.shows(["Wed 06:01"])
+
+  desk.go_back_to("Day 2 Tue night")
+  desk.run_until(4, 6)
+  desk.open(:reports)
+  expect desk.shows(["\n1 compared shift, from Day 2 Tue night"])
+}
+
+test "two tries of a year each still fit on the smallest screen" {
+  var desk = Desk.new()
+  desk.run_until(366, 6)
+  desk.state.go_back(0)
+  desk.press("AR".repeat(20))
+  desk.run_until(366, 6)
+  desk.open(:reports)
+  expect desk.shows([
+    "\nDay 365 Mon night",
+    "/1095 shifts",
+    "095 compared shifts",
+    "262,800 kWh",
+    "q quit",
+  ])
+  expect desk.report_has_last_try() and not desk.shows(["…"])
 }

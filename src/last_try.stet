@@ -1,0 +1,30 @@
+// The practice that the trainee left by going back, for comparing with the new one.
+import ./calendar { Time }
+import ./practice { Practice }
+import ./report { Report }
+
+pub type LastTry {
+  pub readonly left: Frozen<Practice>,
+  // The position of the shift that the trainee last went back to.
+  pub readonly first_shift: Size,
+}
+
+pub fn LastTry.new(take left: Frozen<Practice>, first_shift: Size) -> LastTry {
+  require first_shift < left.reports.size
+
+  LastTry { left, first_shift }
+}
+
+pub fn LastTry.went_back_to(self) -> Time { @left.reports[@first_shift].start }
+
+// The reports of the shifts that both tries have finished, from the one gone back to. Mine come
+// first.
+pub fn LastTry.compared(self, mine: [Report]) -> ([Report], [Report]) {
+  end = min(mine.size, @left.reports.size)
+  (mine[@first_shift..end], @left.reports[@first_shift..end])
+}
+
+// Its report on a shift that I've finished, if that shift is compared.
+pub fn LastTry.report(self, shift: Size) -> Report? {
+  if shift < @first_shift { none } else { @left.reports.get(shift) }
+}
