@@ -76,7 +76,12 @@ pub fn App.run_beat(edit self) {
 
   if not @is_running() { return }
   @beats += 1
-  @practice.run(@speed.minutes_a_beat)
+  @run(@speed.minutes_a_beat)
+}
+
+pub fn App.run(edit self, minutes: Size) {
+  @practice.run(minutes)
+  if edit @last_try is some(last) { last.keep_up(@practice.now) }
 }
 
 pub fn App.turn(edit self, control: Control, turn: Turn) {

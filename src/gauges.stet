@@ -60,6 +60,18 @@ pub fn Reading.value(self, gauge: Gauge) -> F64 {
 
 pub fn Reading.text(self, gauge: Gauge) -> Text { "{gauge.figure(@value(gauge))} {gauge.unit}" }
 
+// This reading less the other. Whole units are subtracted first, so that half a digit rounds the
+// same way however large the readings are.
+pub fn Reading.difference(self, other: Reading, gauge: Gauge) -> F64 {
+  match gauge {
+    :sewage => F64(@sewage_flow - other.sewage_flow) / 1000.0
+    :settled => F64(@settled_grams - other.settled_grams) / 1000.0
+    :microbes => F64(@microbe_grams - other.microbe_grams) / 1000.0
+    :air | :oxygen | :return_pump | :discard | :waste_out | :clarity =>
+      @value(gauge) - other.value(gauge)
+  }
+}
+
 pub fn Reading.is_alarming(self, gauge: Gauge) -> Bool {
   match gauge {
     :oxygen => @oxygen < aeration.choking_oxygen

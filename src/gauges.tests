@@ -42,3 +42,18 @@ test "no other gauge is ever alarming, or changes when one is" (reading: Reading
   expect reading.alarms() == same_water.alarms()
   expect reading.alarms().all(gauge => gauge is :oxygen | :waste_out | :clarity)
 }
+
+test "a difference is this reading less the other, on every gauge" {
+  other = Reading {
+    controls: Controls { air: 9, return_pump: 7, discard: 3 },
+    sewage_flow: 197_000,
+    oxygen: 2.25,
+    settled_grams: 512_300,
+    microbe_grams: 5_028_000,
+    waste_out: 8.5,
+    clarity: 157,
+  }
+
+  expect Gauge.all.map(gauge => calm.difference(other, gauge))
+    == [3.0, 5.0, -0.25, -40.0, 187.7, 0.5, -28.0, 1.5, -7.0]
+}

@@ -47,3 +47,29 @@ pub fn History.columns(self, gauge: Gauge, minutes: Int, count: Size) -> List<Co
 
   columns.reversed()
 }
+
+fn History.reading_at(self, time: Time) -> Reading? {
+  @readings.get(@readings.size - 1 - (@latest - time) / interval)
+}
+
+// For each of this history's `columns`, the mean of its readings less the other's at the same
+// times. That's none if the other has no reading in the column.
+pub fn History.differences(
+  self,
+  other: History,
+  gauge: Gauge,
+  minutes: Int,
+  count: Size,
+) -> List<F64?> {
+  @columns(gauge, minutes, count).map(column => {
+    var total = 0.0, pairs = 0
+    for time in column.start..column.start + minutes by interval {
+      mine = @reading_at(time) else continue
+      theirs = other.reading_at(time) else continue
+      total += mine.difference(theirs, gauge)
+      pairs += 1
+    }
+
+    if pairs == 0 { none } else { some(total / F64(pairs)) }
+  })
+}

@@ -36,3 +36,11 @@ test "the last fortnight is kept" {
 }
 
 expect History.new().columns(:clarity, 60, 9).is_empty()
+
+test "a column of differences has only the times at which both histories have a reading" {
+  mine = history_of(45, [100, 100, 90, 200, 200, 70, 70])
+  theirs = history_of(45, [100, 100, 100])
+  expect mine.differences(theirs, :clarity, 60, 9) == [some(0.0), some(-5.0), none]
+  expect mine.differences(theirs, :clarity, 15, 5) == [some(-10.0), none, none, none, none]
+  expect theirs.differences(mine, :clarity, 60, 9) == [some(0.0), some(5.0)]
+}

@@ -603,7 +603,7 @@ test "any keys, at any time, leave a whole screen that q quits" (choices: Choice
   for (choice, minutes) in choices {
     events = desk.session.active_events().filter(event => event != :key(:char('q'), :plain))
     desk.session.send_event(events[Int(choice) % events.size])
-    desk.state.practice.run(Int(minutes) * 4)
+    desk.state.run(Int(minutes) * 4)
     desk.wait_beats(1)
     expect desk.shows(["The Hungry Treatment Tank", "q quit"]) and not desk.shows(["…"])
   }
@@ -646,7 +646,7 @@ test "the widest settings fit on the smallest screen" {
 
 // Runs the plant until that hour of that day.
 fn Desk.run_until(edit self, day_number: Int, hours: Int) {
-  @state.practice.run((day_number - 1) * calendar.day + hours * hour - @state.practice.now)
+  @state.run((day_number - 1) * calendar.day + hours * hour - @state.practice.now)
   @press("")
 }
 
