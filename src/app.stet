@@ -37,6 +37,7 @@ pub data App {
   // With none, the reports page follows the latest shift.
   earlier_report: Size? = none,
   last_try: LastTry? = none,
+  shows_differences: Bool = false,
   times_gone_back: Size = 0,
 }
 
@@ -92,6 +93,10 @@ pub fn App.turn(edit self, control: Control, turn: Turn) {
 pub fn App.next_page(edit self) { @page = Page.all[(Int(@page) + 1) % Page.all.size] }
 
 pub fn App.next_zoom(edit self) { @zoom = Zoom.all[(Int(@zoom) + 1) % Zoom.all.size] }
+
+pub fn App.switch_trends(edit self) {
+  if @last_try is not none { @shows_differences = not @shows_differences }
+}
 
 // The position of the report to show, if any shift has finished.
 pub fn App.chosen_report(self) -> Size? { @earlier_report else Size.of(@practice.reports.size - 1) }

@@ -44,6 +44,13 @@ pub fn setting(set: Controls, control: Control) -> F64 {
 
 pub fn Gauge.figure(self, value: F64) -> Text { value.to_fixed(@places).with_commas() }
 
+pub fn Gauge.rounds_to_zero(self, value: F64) -> Bool { @figure(value.abs()) == @figure(0.0) }
+
+pub fn Gauge.difference_text(self, difference: F64) -> Text {
+  sign = if @rounds_to_zero(difference) { "" } else if difference > 0.0 { "+" } else { "-" }
+  "{sign}{@figure(difference.abs())} {@unit}"
+}
+
 pub fn Reading.value(self, gauge: Gauge) -> F64 {
   match gauge {
     :sewage => F64(@sewage_flow) / 1000.0

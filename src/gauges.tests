@@ -57,3 +57,13 @@ test "a difference is this reading less the other, on every gauge" {
   expect Gauge.all.map(gauge => calm.difference(other, gauge))
     == [3.0, 5.0, -0.25, -40.0, 187.7, 0.5, -28.0, 1.5, -7.0]
 }
+
+test Gauge.difference_text {
+  :microbes, -1234.5 => "-1,235 kg"
+  :microbes, -0.5    => "-1 kg"
+  :microbes, -0.499  => "0 kg"
+  :microbes, 0.5     => "+1 kg"
+  :oxygen, -0.04     => "0.0 mg/L"
+  :oxygen, 0.04      => "0.0 mg/L"
+  :oxygen, 0.06      => "+0.1 mg/L"
+}

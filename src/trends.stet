@@ -1,14 +1,19 @@
 // Charts of the gauges over time. Each control sits above the gauge that answers it, so that the
-// trainee can see the delay between them.
+// trainee can see the delay between them. They show the readings, or their differences from the
+// last try.
 import extra/tui { Frame, Style }
 import ./app { App }
 import ./calendar { day }
-import ./gauges { Gauge }
+import ./gauges { Gauge, Reading }
 import ./history { Column }
 import ./styles
 
 const label_width = 22
 const bars = [" ", "▁", "▂", "▃", "▄", "▅", "▆", "▇", "█"]
+
+// Differences are drawn in dots, since few fonts have blocks that hang from the top of a row.
+const dots_above = [" ", "⣀", "⣤", "⣶", "⣿"]
+const dots_below = [" ", "⠉", "⠛", "⠿", "⣿"]
 
 table bar_style(gauge: Gauge) -> Style {
   :sewage                          => Style { color: :blue }
@@ -36,6 +41,54 @@ pub fn draw_chart(edit frame: Frame, gauge: Gauge, columns: [Column], top: Int, 
   }
 }
 
+// How far a chart of differences reaches on each side of zero, in whole steps of the last digit.
+fn reach(gauge: Gauge, differences: [F64?]) -> F64 {
+  steps_a_unit = 10.0.powi(gauge.places)
+  var steps = 1.0
+  for column in differences {
+    if column is some(difference) { steps = max(steps, (difference.abs() * steps_a_unit).ceil()) }
+  }
+
+  steps / steps_a_unit
+}
+
+// A bar's length in quarters of a row. A difference that the gauge could show has at least one.
+fn quarters(gauge: Gauge, difference: F64, limit: F64, rows: Int) -> Int {
+  least = if gauge.rounds_to_zero(difference) { 0 } else { 1 }
+  (difference.abs() / limit * F64(rows * 4)).round().to_int_clamped(least, rows * 4)
+}
+
+// Draws the scale, and the columns with the last one at the frame's right edge.
+fn draw_differences(edit frame: Frame, gauge: Gauge, differences: [F64?], top: Int, rows: Int) {
+  (limit, half) = (reach(gauge, differences), rows / 2)
+  frame.put(2, top + 1, "-{gauge.figure(limit)} to +{gauge.figure(limit)}", styles.faint)
+  for at, column in differences {
+    difference = column else continue
+    x = frame.columns - differences.size + at
+    length = quarters(gauge, difference, limit, half)
+
+    // The zero line runs between two rows, and is drawn in the one that the bar leaves free.
+    if difference > 0.0 and length > 0 {
+      frame.put(x, top + half, "‾", styles.faint)
+    } else {
+      frame.put(x, top + half - 1, "_", styles.faint)
+    }
+
+    for row in 0..length.ceil_div(4) {
+      filled = min(length - row * 4, 4)
+      if difference > 0.0 {
+        frame.put(x, top + half - 1 - row, dots_above[filled], bar_style(gauge))
+      } else {
+        frame.put(x, top + half + row, dots_below[filled], bar_style(gauge))
+      }
+    }
+  }
+}
+
+fn difference_figure(gauge: Gauge, mine: Reading, last: Reading?) -> Text {
+  if last is some(theirs) { gauge.difference_text(mine.difference(theirs, gauge)) } else { "—" }
+}
+
 pub fn draw(edit frame: Frame, state: App) {
   (past, reading) = (state.practice.history, state.practice.reading())
   minutes = state.zoom.minutes_a_column
@@ -52,15 +105,37 @@ pub fn draw(edit frame: Frame, state: App) {
       "{marker} {gauge.title.pad_end(10)}",
       if is_selected { styles.accent } else { styles.plain },
     )
-    frame.append(
-      reading.text(gauge),
-      if reading.is_alarming(gauge) { styles.alarm } else { styles.strong },
-    )
-    if rows > 1 { frame.put(2, top + 1, scale(gauge), styles.faint) }
-    draw_chart(edit frame, gauge, past.columns(gauge, minutes, width), top, rows)
+    if state.shows_differences and state.last_try is some(last) {
+      frame.append(
+        difference_figure(gauge, reading, last.reading(state.practice.now)),
+        styles.strong,
+      )
+      differences = past.differences(last.replayed.history, gauge, minutes, width)
+      draw_differences(edit frame, gauge, differences, top, rows)
+    } else {
+      frame.append(
+        reading.text(gauge),
+        if reading.is_alarming(gauge) { styles.alarm } else { styles.strong },
+      )
+      if rows > 1 { frame.put(2, top + 1, scale(gauge), styles.faint) }
+      draw_chart(edit frame, gauge, past.columns(gauge, minutes, width), top, rows)
+    }
   }
 
-  draw_axis(edit frame, Gauge.all.size * rows, past.columns(:sewage, minutes, width), state.zoom)
+  axis_row = Gauge.all.size * rows
+  draw_axis(edit frame, axis_row, past.columns(:sewage, minutes, width), state.zoom)
+  draw_caption(edit frame, axis_row, state.shows_differences)
+}
+
+// If the axis is on the last row, the charts have at least three rows, so one is free above its
+// label.
+fn draw_caption(edit frame: Frame, axis_row: Int, shows_differences: Bool) {
+  has_own_row = axis_row + 1 < frame.rows
+  caption = if shows_differences { "Showing differences" } else { "Showing readings" }
+  frame.put(2, if has_own_row { axis_row + 1 } else { axis_row - 1 }, caption, styles.strong)
+  if shows_differences and has_own_row {
+    frame.append(": this try less the last try", styles.plain)
+  }
 }
 
 fn scale(gauge: Gauge) -> Text {
@@ -88,4 +163,16 @@ test eighths {
   :air, 100.0, 2       => 16
   :microbes, 100.0, 1  => 1
   :waste_out, 900.0, 1 => 8
+}
+
+expect reach(:microbes, []) == 1.0
+expect reach(:oxygen, [none, some(0.0), some(-0.003)]) == 0.1
+expect reach(:microbes, [some(3.0), some(-78.2), none]) == 79.0
+expect reach(:discard, [some(0.5)]) == 0.5
+
+test quarters {
+  :microbes, -0.4, 400.0, 1   => 0
+  :microbes, -0.5, 400.0, 1   => 1
+  :microbes, 200.0, 400.0, 1  => 2
+  :microbes, -400.0, 400.0, 2 => 8
 }

@@ -55,7 +55,7 @@ fn full_screen(edit state: App) {
 
 table page_keys(page: app.Page) -> Str {
   :plant   => "↑↓ choose  ←→ set  tab trends"
-  :trends  => "↑↓←→ set  z zoom  tab reports"
+  :trends  => "↑↓←→ set  z zoom  c compare  tab reports"
   :reports => "↑↓ choose  b go back  tab plant"
 }
 
@@ -68,6 +68,7 @@ fn plant_page(edit state: App) {
 fn trends_page(edit state: App) {
   control_keys(edit state)
   if ui.is_pressed(:char('z')) { state.next_zoom() }
+  if ui.is_pressed(:char('c')) { state.switch_trends() }
   ui.canvas((edit frame) => trends.draw(edit frame, state))
 }
 

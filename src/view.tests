@@ -849,3 +849,136 @@ test "two tries of a year each still fit on the smallest screen" {
   ])
   expect desk.report_has_last_try() and not desk.shows(["…"])
 }
+
+// The rows of a gauge's chart on the trends page, without their labels.
+fn Desk.chart(self, gauge: Gauge, rows: Int = 2) -> List<Text> {
+  top = 2 + Int(gauge) * rows
+  @screen.lines()[top..top + rows].map(line => {
+    line.pad_end(min_columns).char_list()[22..].map(char => "{char}").join("")
+  })
+}
+
+// The second try has one more notch of discard from the opening, and the differences are showing.
+fn Desk.discarding_more(size: (Int, Int) = (80, 24)) -> Desk {
+  var desk = Desk.new(size)
+  desk.run_until(3, 6)
+  desk.go_back_to("Day 1 Mon morning")
+  desk.press("D\tc")
+  desk
+}
+
+test "the differences show what one more notch of discard costs" {
+  var desk = Desk.discarding_more()
+  desk.run_until(1, 14)
+  expect desk.shows(["Showing differences", "Sewage    0 m³/h", "Oxygen    0.0 mg/L"])
+  expect desk.shows(["Discard   +0.5 m³/h", "Microbes  -28 kg"])
+
+  desk.run_until(2, 6)
+  expect desk.shows(["Microbes  -79 kg", "-79 to +79", "-0.5 to +0.5", "-0.1 to +0.1"])
+  for columns in [58, 24, 4] {
+    expect desk.chart(:discard).map(row => row.trim()) == ["⣿".repeat(columns), "‾".repeat(columns)]
+    microbes = desk.chart(:microbes)
+    expect microbes[0].trim() == "_".repeat(columns)
+    expect microbes[1].trim().char_count() == columns and microbes[1].ends_with("⣿")
+    desk.press("z")
+  }
+}
+
+test "past the last try's end, the figures are dashes and the charts are blank" {
+  var desk = Desk.discarding_more()
+  desk.run_until(3, 6)
+  expect desk.shows(["Discard   +0.5 m³/h"]) and not desk.shows(["—"])
+
+  desk.run_until(3, 8)
+  for gauge in Gauge.all {
+    expect desk.shows(["{gauge.title.pad_end(10)}— "])
+    expect desk.chart(gauge).all(row => row.ends_with(" ".repeat(8)))
+    expect desk.chart(gauge)[0].count(" ") == 8
+  }
+
+  desk.run_until(20, 6)
+  desk.press("zz")
+  expect Gauge.all.all(gauge => desk.chart(gauge).all(row => row.is_blank()))
+
+  desk.press("c")
+  expect desk.shows(["Showing readings", "Discard   2.5 m³/h"]) and not desk.shows(["—"])
+}
+
+test "at every zoom, the differences are zero before the time that I went back to" {
+  var desk = Desk.new()
+  desk.run_until(40, 6)
+  desk.go_back_to("Day 20 Sat morning")
+  desk.press("A\tc")
+  desk.run_until(21, 6)
+  for (before, after) in [(0, 58), (34, 24), (52, 4)] {
+    expect desk.shows(["Air       +5 %", "-5 to +5"])
+    expect desk.chart(:air).map(row => row.trim())
+      == ["_".repeat(before) + "⣿".repeat(after), "‾".repeat(after)]
+    for gauge in Gauge.all {
+      expect desk.chart(gauge)[0].trim().starts_with("_".repeat(before))
+      expect desk.chart(gauge)[1].starts_with(" ".repeat(58 - after))
+    }
+
+    desk.press("z")
+  }
+}
+
+test "no difference is red, and the controls and the coach still work on my own plant" {
+  var desk = Desk.back_before_storm()
+  desk.press("\tc" + "a".repeat(10))
+  desk.run_until(3, 18)
+  expect desk.shows(["Air       -50 %", coach.advise(desk.state.practice).text])
+  for row in 0..min_rows { expect desk.red_text(row) == "" }
+
+  desk.press("c")
+  expect desk.is_red(:oxygen) and desk.is_red(:waste_out)
+}
+
+test "at any height, the zero line is in the middle and the page says what it shows" (
+  extra: ExtraRows,
+) {
+  var desk = Desk.discarding_more((min_columns, min_rows + extra))
+  desk.run_until(1, 7)
+  desk.press("dd")
+  desk.run_until(1, 8)
+  expect desk.shows(["Showing differences", "15 min a column"]) and desk.screen.count(" to +") == 9
+
+  rows = (19 + extra) / 9
+  for at, row in desk.chart(:discard, rows) {
+    expected = if at < rows / 2 - 1 {
+      "⣿⣿⣿⣿    "
+    } else if at < rows / 2 {
+      "⣿⣿⣿⣿____"
+    } else if at == rows / 2 {
+      "‾‾‾‾⣿⣿⣿⣿"
+    } else if at < rows / 2 * 2 {
+      "    ⣿⣿⣿⣿"
+    } else {
+      ""
+    }
+
+    expect row == expected.pad_start(58)
+  }
+
+  desk.press("c")
+  expect desk.shows(["Showing readings", "0 to 200"])
+}
+
+test "in a new practice, or after starting again, there's no last try and c does nothing" {
+  var desk = Desk.new()
+  if each(false, true) {
+    desk = Desk.storm_retried()
+    desk.press("\tc")
+    expect desk.shows(["Showing differences"])
+    desk.press("ny")
+  }
+
+  desk.run_until(1, each(6, 14))
+  desk.open(:trends)
+  before = copy desk.state
+  desk.press("c")
+  expect desk.state == before and desk.shows(["Showing readings", "c compare", "q quit"])
+
+  desk.open(:reports)
+  expect not desk.shows(["Last try"]) and desk.state.times_gone_back == 0
+}
