@@ -26,16 +26,16 @@ fn briefing(edit state: App) {
       topic("", "Running it fast for days builds up sludge a storm can spill.")
       topic("d D  Discard", "Answers in days. Too few microbes let waste through,")
       topic("", "and too many won't settle. Plan by the forecast.")
+      ui.text(
+        "Each 8-hour shift's water, mixed together, needs at least {report.permit_clarity} cm of "
+          + "clarity and at most {report.permit_waste} mg/L of waste. Keep within the power budget."
+      )
     })
-
-    ui.text(
-      "Each 8-hour shift's water, mixed together, needs at least {report.permit_clarity} cm of "
-        + "clarity and at most {report.permit_waste} mg/L of waste. Keep within the power budget."
-    )
 
     ui.column(() => {
       topic("Arrows", "Choose and set a control. Or type a to lower, A to raise.")
       topic("Tab", "See the tanks, the trends or the shift reports.")
+      topic("b c", "Go back to a shift (reports), or compare two tries (trends).")
       topic("Space + -", "Pause, or change the speed.")
       topic("n ? q", "Start again, see this page, or quit.")
       ui.label("Press Enter to take the shift.", style: styles.notice, align: :center)

@@ -516,6 +516,11 @@ test "the briefing says when to raise the return pump, and warns against running
   expect desk.shows(["Forecast  storm in 2 d 4 h"])
 }
 
+test "the briefing mentions going back and comparing, and leaves the coach and the keys in sight" {
+  expect Desk.at_briefing()
+    .shows(["b c ", "Go back to a shift", "two tries (trends).", "Coach", "q quit"])
+}
+
 // The times at which a trainee could raise the return pump for this storm, and be doing as the
 // briefing says. If it names no time, that's from the moment of reading it.
 fn Desk.times_briefed(self, storm: town.Storm) -> (Int, Int) {
