@@ -55,8 +55,8 @@ pub fn App.go_back(edit self, shift: Size) {
     Frozen.of(@practice)
   }
 
-  @last_try = LastTry.new(left, shift)
   @practice = @practice.as_it_was(@practice.reports[shift].start)
+  @last_try = LastTry.new(left, @practice)
   @times_gone_back += 1
   @page = :plant
   @dialog = none

@@ -13,11 +13,11 @@ pub type LastTry {
   pub readonly replayed: Practice,
 }
 
-pub fn LastTry.new(take left: Frozen<Practice>, first_shift: Size) -> LastTry {
-  require first_shift < left.reports.size
+// `earlier` is `left` as it was at the start of the shift gone back to.
+pub fn LastTry.new(take left: Frozen<Practice>, take earlier: Practice) -> LastTry {
+  require earlier.reports.size < left.reports.size
 
-  replayed = left.value.as_it_was(left.reports[first_shift].start)
-  LastTry { left, first_shift, replayed }
+  LastTry { left, first_shift: earlier.reports.size, replayed: earlier }
 }
 
 pub fn LastTry.went_back_to(self) -> Time { @left.reports[@first_shift].start }
