@@ -49,6 +49,20 @@ pub fn App.restart(edit self) { self = App { ..App.new(@practice.seed), dialog: 
 pub fn App.go_back(edit self, shift: Size) {
   require shift < @practice.reports.size
 
+  spec before = old @practice
+  claim @practice.now == (6 + 8 * shift) * 60 and @practice.reports.size == shift
+  claim @practice.follows(before)
+  claim @page is :plant and @is_paused and @speed == old @speed and @zoom == old @zoom
+
+  // What I left becomes the last try, unless no minute has run since I last went back.
+  claim @last_try is some(kept)
+    and kept.first_shift == shift
+    and if old @last_try is some(last) and before.now == (6 + 8 * last.first_shift) * 60 {
+      identical(kept.left.value, last.left.value)
+    } else {
+      identical(kept.left.value, before)
+    }
+
   left = if @last_try is some(last) and last.went_back_to() == @practice.now {
     last.left
   } else {
@@ -66,6 +80,13 @@ pub fn App.go_back(edit self, shift: Size) {
 
 pub fn App.is_running(self) -> Bool { not @is_paused and @dialog is none }
 
+spec fn is_same_try(after: LastTry?, before: LastTry?) -> Bool {
+  was = before else return after is none
+  after is some(kept)
+    and identical(kept.left.value, was.left.value)
+    and kept.first_shift == was.first_shift
+}
+
 pub fn App.run_beat(edit self) {
   claim if old @is_paused or old @dialog is not none { identical(self, old self) }
   claim if not old @is_paused and old @dialog is none {
@@ -74,6 +95,7 @@ pub fn App.run_beat(edit self) {
 
   // Only the trainee moves the controls, and the weather stays as it was chosen.
   claim @practice.controls == old @practice.controls and @practice.seed == old @practice.seed
+  claim is_same_try(@last_try, old @last_try)
 
   if not @is_running() { return }
   @beats += 1
@@ -81,11 +103,15 @@ pub fn App.run_beat(edit self) {
 }
 
 pub fn App.run(edit self, minutes: Size) {
+  claim is_same_try(@last_try, old @last_try)
+
   @practice.run(minutes)
   if edit @last_try is some(last) { last.keep_up(@practice.now) }
 }
 
 pub fn App.turn(edit self, control: Control, turn: Turn) {
+  claim identical(@last_try, old @last_try)
+
   @selected = control
   @practice.turn(control, turn)
 }

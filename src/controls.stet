@@ -58,6 +58,12 @@ pub data Extremes { lowest: Controls, highest: Controls }
 
 // `earlier` is none if `set` are the first settings.
 pub fn extremes(earlier: Extremes?, set: Controls) -> Extremes {
+  claim every control: Control {
+    notch = set.notch(control)
+    result.lowest.notch(control) == min(earlier?.lowest.notch(control) else notch, notch)
+      and result.highest.notch(control) == max(earlier?.highest.notch(control) else notch, notch)
+  }
+
   Extremes { lowest, highest } = earlier else return Extremes { lowest: set, highest: set }
   Extremes {
     lowest: Controls {

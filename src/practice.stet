@@ -5,6 +5,7 @@ import ./gauges { Reading }
 import ./history { History }
 import ./plant { Plant, Sewage }
 import ./report { Meters, Report }
+import ./settings_log { SettingsLog }
 import ./settling { Flows }
 import ./town { Seed }
 
@@ -17,10 +18,7 @@ pub type Practice {
   pub readonly shift: Report,
   pub readonly reports: List<Report> = [],
   pub readonly history: History = History.new(),
-  // The settings of each minute that ran with other ones than the minute before, and those of the
-  // latest minute. With the seed, that's all that it takes to play the practice again.
-  changes: Map<Time, Controls> = Map(),
-  last_settings: Controls = Controls {},
+  pub readonly settings: SettingsLog = SettingsLog.new(),
 }
   // Each shift opens with what the one before closed with, and the latest closes with what's in the
   // tanks.
@@ -45,6 +43,7 @@ pub type Practice {
   claim @shift.start == (6 + 8 * @reports.size) * 60 and @shift.minutes < 8 * 60
   claim @now == @shift.start + @shift.minutes
   claim if @shift.minutes == 0 { @shift.is_blank() }
+  claim @settings.all().size == @now - 6 * 60
 
 spec fn handed_over(plant: Plant, earlier: [Report]) -> Int {
   if earlier.size == 0 { plant.opening_mass } else { earlier[earlier.size - 1].closing_mass }
@@ -92,6 +91,7 @@ fn Practice.liters_out_a_minute(self) -> Int { @flows().over_rim / hour }
 
 pub fn Practice.run_minute(edit self) {
   claim @now == old @now + 1 and @seed == old @seed and @controls == old @controls
+  claim @settings.all() == (old @settings).all() + [@controls]
 
   // A report that has been filed never changes.
   claim @reports.size >= old @reports.size
@@ -117,8 +117,6 @@ pub fn Practice.run_minute(edit self) {
   })
 
   if @now % history.interval == 0 { @history.add(@now, @reading()) }
-  if @controls != @last_settings { @changes[@now] = @controls }
-  @last_settings = @controls
 
   sewage = @sewage()
   liters_out = @liters_out_a_minute()
@@ -132,6 +130,7 @@ pub fn Practice.run_minute(edit self) {
   }
 
   @now += 1
+  @settings.add_minute(@controls)
   @shift.record(entries, @plant.mass(), meters)
   if @shift.minutes == report.shift_length {
     @reports.push(@shift)
@@ -149,10 +148,20 @@ pub fn Practice.run(edit self, minutes: Size) {
   }
 }
 
+// Whether this practice has the other's weather, has run each minute with the other's settings, and
+// has its controls as the other did at this time.
+pub spec fn Practice.follows(self, other: Practice) -> Bool {
+  @seed == other.seed
+    and @settings.is_start_of(other.settings)
+    and @controls == (other.settings.all().get(@now - 6 * 60) else other.controls)
+}
+
 // The practice as it stood when that minute was about to run. It's played again from Day 1, so
 // nothing that came later can leave a trace. A year takes about a tenth of a second.
 pub fn Practice.as_it_was(self, time: Time) -> Practice {
   require calendar.opening_time <= time <= @now
+
+  claim result.now == time and result.follows(self)
 
   var again = Practice.new(@seed)
   again.replay(self, time)
@@ -163,17 +172,20 @@ pub fn Practice.as_it_was(self, time: Time) -> Practice {
 pub fn Practice.replay(edit self, original: Practice, until: Time) {
   require @now <= until <= original.now
 
+  spec was_on_course = old @seed == original.seed and (old @settings).is_start_of(original.settings)
+  claim @now == until and @seed == old @seed
+  claim if was_on_course { @follows(original) }
+
   @set_as_in(original)
   while @now < until {
+    invariant @now <= until and @seed == old @seed
+    invariant if was_on_course { @follows(original) }
+
     @run_minute()
     @set_as_in(original)
   }
 }
 
 fn Practice.set_as_in(edit self, original: Practice) {
-  @controls = if @now == original.now {
-    original.controls
-  } else {
-    original.changes.get(@now) else @last_settings
-  }
+  @controls = @settings.next_in(original.settings) else original.controls
 }

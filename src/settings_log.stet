@@ -1,0 +1,59 @@
+// The settings that the plant has run with. With the seed, that's all that it takes to play a
+// practice again.
+import ./controls { Controls }
+
+// Minutes count from the opening. Only those whose settings differ from the minute before are kept.
+pub type SettingsLog {
+  changes: Map<Int, Controls> = Map(),
+  latest: Controls = Controls {},
+  minutes: Int = 0,
+}
+  claim @minutes >= 0
+  claim every minute, _ in @changes { minute < @minutes }
+  claim @latest == (spelled_out(@changes, @minutes).last() else Controls {})
+
+// The settings of every minute so far.
+pub spec fn SettingsLog.all(self) -> [Controls] { spelled_out(@changes, @minutes) }
+
+spec fn spelled_out(changes: Map<Int, Controls>, minutes: Int) -> [Controls] {
+  claim result.size == max(minutes, 0)
+  claim every i in 0..minutes {
+    result[i] == (changes.get(i) else if i == 0 { Controls {} } else { result[i - 1] })
+  }
+
+  if minutes <= 0 { return [] }
+  earlier = spelled_out(changes, minutes - 1)
+  earlier + [changes.get(minutes - 1) else earlier.last() else Controls {}]
+}
+
+proof fn later_changes_are_ignored(a: Map<Int, Controls>, b: Map<Int, Controls>, minutes: Int) {
+  require every i in 0..minutes { a.get(i) == b.get(i) }
+
+  claim spelled_out(a, minutes) == spelled_out(b, minutes)
+
+  if minutes > 0 { later_changes_are_ignored(a, b, minutes - 1) }
+}
+
+pub spec fn SettingsLog.is_start_of(self, other: SettingsLog) -> Bool {
+  @all().size <= other.all().size and every i in 0..@all().size { @all()[i] == other.all()[i] }
+}
+
+pub fn SettingsLog.new() -> SettingsLog { SettingsLog {} }
+
+pub fn SettingsLog.add_minute(edit self, set: Controls) {
+  claim @all() == (old self).all() + [set]
+
+  spec before = @changes
+  if set != @latest { @changes[@minutes] = set }
+  proof later_changes_are_ignored(before, @changes, @minutes)
+  @latest = set
+  @minutes += 1
+}
+
+// This log is the start of `longer`. Returns the settings that come next there, if any do.
+pub fn SettingsLog.next_in(self, longer: SettingsLog) -> Controls? {
+  claim if @is_start_of(longer) { result == longer.all().get(@all().size) }
+
+  if @minutes >= longer.minutes { return none }
+  longer.changes.get(@minutes) else @latest
+}
