@@ -51,7 +51,7 @@ pub fn App.go_back(edit self, shift: Size) {
 
   spec before = old @practice
   claim @practice.now == (6 + 8 * shift) * 60 and @practice.reports.size == shift
-  claim @practice.follows(before)
+  claim @practice.follows(before) and @practice.keeps_books_of(before)
   claim @page is :plant and @is_paused and @speed == old @speed and @zoom == old @zoom
 
   // What I left becomes the last try, unless no minute has run since I last went back.

@@ -45,6 +45,46 @@ pub type Practice {
   claim if @shift.minutes == 0 { @shift.is_blank() }
   claim @settings.all().size == @now - 6 * 60
 
+  // The tanks, and the grams in every report, follow from the weather and the settings alone.
+  claim identical(@plant, plant_after(@seed, @settings.all(), @now - 6 * 60))
+  claim every i in 0..@reports.size { is_true_report(@reports[i], @seed, @settings.all()) }
+  claim is_true_report(@shift, @seed, @settings.all())
+
+fn a_minute_later(before: Plant, sewage: Sewage, set: Controls) -> Plant {
+  var after = before
+  _ = after.run_minute(sewage, set)
+  after
+}
+
+// A new plant, once it has run for that many minutes with these settings.
+spec fn plant_after(seed: Seed, settings: [Controls], minutes: Int) -> Plant {
+  if not (0 < minutes <= settings.size) { return Plant.new() }
+  time = Time.of(6 * 60 + minutes - 1) else return Plant.new()
+  a_minute_later(
+    plant_after(seed, settings, minutes - 1),
+    town.sewage(seed, time),
+    settings[minutes - 1],
+  )
+}
+
+spec fn is_true_report(shift: Report, seed: Seed, settings: [Controls]) -> Bool {
+  before = plant_after(seed, settings, shift.start - 6 * 60)
+  after = plant_after(seed, settings, shift.start + shift.minutes - 6 * 60)
+  shift.closing_mass == after.aeration.microbes + after.settling.held()
+    and shift.ledger.grown == after.ledger.grown - before.ledger.grown
+    and shift.ledger.decayed == after.ledger.decayed - before.ledger.decayed
+    and shift.ledger.discarded == after.ledger.discarded - before.ledger.discarded
+    and shift.ledger.overflowed == after.ledger.overflowed - before.ledger.overflowed
+}
+
+proof fn later_settings_are_ignored(seed: Seed, a: [Controls], b: [Controls], minutes: Int) {
+  require minutes <= a.size <= b.size, every i in 0..a.size { a[i] == b[i] }
+
+  claim every m in 0..=minutes { identical(plant_after(seed, a, m), plant_after(seed, b, m)) }
+
+  if minutes > 0 { later_settings_are_ignored(seed, a, b, minutes - 1) }
+}
+
 spec fn handed_over(plant: Plant, earlier: [Report]) -> Int {
   if earlier.size == 0 { plant.opening_mass } else { earlier[earlier.size - 1].closing_mass }
 }
@@ -131,6 +171,7 @@ pub fn Practice.run_minute(edit self) {
 
   @now += 1
   @settings.add_minute(@controls)
+  proof later_settings_are_ignored(@seed, (old @settings).all(), @settings.all(), old @now - 6 * 60)
   @shift.record(entries, @plant.mass(), meters)
   if @shift.minutes == report.shift_length {
     @reports.push(@shift)
@@ -156,15 +197,26 @@ pub spec fn Practice.follows(self, other: Practice) -> Bool {
     and @controls == (other.settings.all().get(@now - 6 * 60) else other.controls)
 }
 
+// Whether each of this practice's reports has the same grams as the other's.
+pub spec fn Practice.keeps_books_of(self, other: Practice) -> Bool {
+  @reports.size <= other.reports.size and every i in 0..@reports.size {
+    @reports[i].ledger == other.reports[i].ledger
+      and @reports[i].closing_mass == other.reports[i].closing_mass
+  }
+}
+
 // The practice as it stood when that minute was about to run. It's played again from Day 1, so
 // nothing that came later can leave a trace. A year takes about a tenth of a second.
 pub fn Practice.as_it_was(self, time: Time) -> Practice {
   require calendar.opening_time <= time <= @now
 
   claim result.now == time and result.follows(self)
+  claim identical(result.plant, plant_after(@seed, @settings.all(), time - 6 * 60))
+  claim result.keeps_books_of(self)
 
   var again = Practice.new(@seed)
   again.replay(self, time)
+  proof later_settings_are_ignored(@seed, again.settings.all(), @settings.all(), time - 6 * 60)
   again
 }
 
