@@ -1,5 +1,5 @@
 // Types into the built program, PROGRAM, on a terminal of its own, and checks what it draws.
-// It works one shift, and opens its report.
+// It works one shift, opens its report, and goes back to compare another try.
 import exec
 import net
 import settings
@@ -36,6 +36,10 @@ fn main() {
   wait_for(terminal, edit screen, "evening shift")
   terminal.add("\t\t".bytes)
   wait_for(terminal, edit screen, "Microbes after")
+  terminal.add("b".bytes)
+  wait_for(terminal, edit screen, "Go back?")
+  terminal.add("yD\tc".bytes)
+  wait_for(terminal, edit screen, "+0.5 m³/h")
   terminal.add("q".bytes)
 
   // Read to the end, since it can't end while the terminal's buffer is full.
