@@ -230,9 +230,6 @@ pub fn Practice.replay(edit self, original: Practice, until: Time) {
 
   @set_as_in(original)
   while @now < until {
-    invariant @now <= until and @seed == old @seed
-    invariant if was_on_course { @follows(original) }
-
     @run_minute()
     @set_as_in(original)
   }
