@@ -16,6 +16,8 @@ It needs a UTF-8 terminal of at least 80 by 24, and opens with a briefing.
 | ↑ ↓ and ← → | Choose a control, and set it |
 | a A, r R, d D | Lower or raise the air, the return pump or the discard pump |
 | Tab | Go round the pages: the live tanks, the trends (z zooms) and the shift reports |
+| b | On the reports page, go back to the start of the chosen shift |
+| c | On the trends page, switch between the readings and the differences from the last try |
 | Space, + and - | Pause, and change the speed |
 | n, ? and q | Start again, show the briefing, and quit |
 
@@ -27,6 +29,11 @@ If you wash out nearly all the microbes, it teaches you to grow them back, as lo
 
 For a first lesson, press `a` five times, then Tab, and watch how long the oxygen, the waste and the
 clarity each take to notice.
+
+To retry a storm, choose a shift on the reports page and press `b`. The practice that you leave becomes
+the last try. As you finish its shifts again, their reports give both tries' figures and settings, and
+the page sums them up. On the trends page, `c` charts your readings less the last try's, with more above
+a zero line and less below it. That takes the daily rhythm away, and leaves what your turns did.
 
 ## What's proved
 **The ledger**
@@ -65,9 +72,20 @@ clarity each take to notice.
   closes with what's in the tanks. Each of the reports' four entries adds up to the plant's.
 - Every minute is in one 8-hour shift, and running the plant never changes a report that's been filed.
   A minute adds its own outflow, the waste in that outflow, its power and its budget to its report.
+  It widens the report's lowest and highest settings just enough to take in its own.
 - The power budget is 8 kW, plus 0.35 kWh a kilogram of waste, plus 0.04 kWh a m³, to within 2 W.
 - The verdict follows from the report's clarity, waste and power. A shift is cloudy exactly when its
   outflow averaged more than 30 mg/L of microbes.
+
+**Going back**
+- The tanks, and the grams of microbes in every report, are those of a new plant that has run with the
+  same weather and the same settings at each minute, however often you've gone back.
+- Going back puts you at the start of the chosen shift, paused, with the controls as they were set for
+  its first minute. Just the earlier reports are left, each with the grams that it had. That their other
+  figures and the trends come back too is only tested.
+- The practice that you left becomes the last try, whole, unless no minute has run since you last went
+  back, when the last try stays. Running the plant and turning the controls never change it. Picking its
+  reports to compare, and working out the differences, are only tested.
 
 **The forecast**
 - A storm stays in the forecast until it's over, and no rain comes before it. At its height, a shower
@@ -92,6 +110,9 @@ and the sinking speeds with the code, so tests check those against amounts worke
 - The power that each control draws, the clarity in centimeters, and the rounded average of the waste.
 - The forecast's wording, the keys, and all that's drawn on the screen, with its arrows and red gauges.
 - That speeds, pauses and pages don't change the result.
+- That both tries, with their trends and the compared shifts, match a model that never goes back, on
+  generated turns, waits and goings back.
+- That going back after a year takes under two seconds, even with a turn every minute.
 - That attention pays. A trainee who follows the coach, at one notch every quarter of an hour, meets
   the permit for five weeks on generated seeds, and for a year on two. A slower one can miss it.
   `slow/every_storm.stet` coaches the plant through each of the 7,629 storms that the first 32 days
