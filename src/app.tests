@@ -104,14 +104,13 @@ test "the differences reach a time that the last try's own trends had forgotten"
 
   (some(kept), some(last)) = (state.last_try, model.last) else panic("there's a last try")
   expect last.end - state.practice.now > 14 * day
-  for gauge in Gauge.all {
-    expected = List.filled_by(70, at => {
-      time = opening_time + at * 15
-      some(
-        model.mine.played(seed, time).reading().difference(last.played(seed, time).reading(), gauge)
-      )
-    })
+  readings = List.filled_by(70, at => {
+    time = opening_time + at * 15
+    (model.mine.played(seed, time).reading(), last.played(seed, time).reading())
+  })
 
+  for gauge in Gauge.all {
+    expected = readings.map(((mine, theirs)) => some(mine.difference(theirs, gauge)))
     expect state.practice.history.differences(kept.replayed.history, gauge, 15, 99) == expected
   }
 }
