@@ -72,6 +72,24 @@ test "after three tries at a storm, quitting sums up the last and counts the tim
     == "8/9 shifts met the permit, 5 within budget · 2,197 kWh · 447 kg lost\nWent back 2 times.\n"
 }
 
+test "after going round the pages with the differences chosen, quitting prints just its two lines" {
+  run_as_written()
+  Stdin.after(1s, "\r +")
+  var at = 2s
+  for (keys, hours) in [(" ", 8), ("\t\tbyD ", 4), ("\tc\t\t\t\t\t \t", 4)] {
+    Stdin.after(at, keys)
+    Stdin.after(at + 1s * hours + 50ms, " ")
+    at += 1s * (hours + 1)
+  }
+
+  Stdin.after(at, "\t")
+  Stdin.after(at + 1s, "q")
+  expect main() == 0 and Log.lines.is_empty()
+  expect Stdout.out.contains("1 compared shift") and not Stdout.out.contains("A bug")
+  expect parting_words()
+    == "1/1 shifts met the permit, 1 within budget · 244 kWh · 10 kg lost\nWent back 1 time.\n"
+}
+
 test "--seed chooses the weather" {
   run_as_written()
   Env.arguments = ["--seed", "9"]

@@ -33,6 +33,11 @@ fn Desk.wait_beats(edit self, beats: Int) {
   }
 }
 
+fn Desk.resize(edit self, size: (Int, Int)) {
+  @session.resize(size)
+  @press("")
+}
+
 fn Desk.shows(self, parts: [Str]) -> Bool { parts.all(part => @screen.contains(part)) }
 
 const up = "\x1b[A"
@@ -986,4 +991,89 @@ test "in a new practice, or after starting again, there's no last try and c does
 
   desk.open(:reports)
   expect not desk.shows(["Last try"]) and desk.state.times_gone_back == 0
+}
+
+// The last try ended at 14:00. This one has had another notch of discard until 10:00, where it's
+// paused with the differences showing.
+fn Desk.comparing_at_ten(size: (Int, Int) = (80, 24)) -> Desk {
+  var desk = Desk.new(size)
+  desk.run_until(1, 14)
+  desk.go_back_to("Day 1 Mon morning")
+  desk.press("D")
+  desk.run_until(1, 10)
+  desk.open(:trends)
+  desk.press("c")
+  desk
+}
+
+test "three Tabs bring back the differences just as they were, at every zoom in a small window" {
+  size = each((80, 24), (80, 25), (80, 26), (80, 27), (80, 28), (80, 29), (80, 30), (120, 24))
+  var desk = Desk.comparing_at_ten(size)
+  desk.press(each("", "z", "zz"))
+  before = copy desk.runs
+  for page in ["The first report is filed", "Aeration", "Showing differences"] {
+    desk.press("\t")
+    expect desk.shows([page])
+  }
+
+  expect desk.runs == before
+  expect desk.shows(["Discard   +0.5 m³/h", "Settled   -9 kg", "Microbes  -13 kg"])
+  (discard, microbes) = (desk.chart(:discard), desk.chart(:microbes))
+  expect discard[0].ends_with("⣿") and discard[1].ends_with("‾")
+  expect microbes[0].ends_with("_") and microbes[1].ends_with("⣿")
+
+  desk.press("c")
+  expect desk.shows(["Showing readings", "Discard   2.5 m³/h"])
+}
+
+test "Tab opens the differences while the plant runs, and then the compared report" {
+  var desk = Desk.comparing_at_ten()
+  desk.open(:plant)
+  desk.press(" ")
+  desk.wait_beats(30)
+  desk.press("\t")
+  expect desk.shows(["Mon 11:00", "20 min/s", "Showing differences"])
+
+  desk.wait_beats(90)
+  desk.press(" ")
+  expect desk.shows(["Mon 14:00", "PAUSED", "Microbes  -28 kg"])
+
+  desk.press("\t")
+  expect desk.shows(["\n1 compared shift,", "Power      244 kWh"])
+  expect desk.ledger_grams("= Microbes after") == 5_035_323
+  expect desk.shows(["power 240 kWh", "microbes after 5,063.320 kg"])
+}
+
+test "past the last try's end, Tab opens the dashes and the charts of the hours before it" {
+  var desk = Desk.comparing_at_ten()
+  desk.open(:plant)
+  desk.run_until(1, 16)
+  desk.press("\t")
+  for gauge in Gauge.all { expect desk.shows(["{gauge.title.pad_end(10)}— "]) }
+  expect desk.chart(:discard)[0] == ("⣿".repeat(8 * 4) + " ".repeat(2 * 4)).pad_start(58)
+}
+
+test "after going back with the differences chosen, Tab opens them and then the reports" {
+  var desk = Desk.storm_retried()
+  desk.open(:trends)
+  desk.press("cz")
+  expect desk.shows(["Microbes  +488 kg"])
+
+  desk.go_back_to("Day 3 Wed evening")
+  desk.press("r".repeat(7))
+  desk.run_until(4, 6)
+  desk.press("\t")
+  expect desk.shows(["Return    -140 m³/h", "Oxygen    +0.3 mg/L", "Microbes  -424 kg"])
+
+  desk.press("\t")
+  expect desk.shows(["\n2 compared shifts"])
+}
+
+test "after the window has shrunk, Tab opens the differences as they are at its new size" {
+  var desk = Desk.comparing_at_ten((120, 40))
+  desk.open(:plant)
+  desk.resize((60, 10))
+  desk.resize((80, 24))
+  desk.press("\t")
+  expect desk.runs == Desk.comparing_at_ten().runs
 }

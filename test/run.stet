@@ -1,5 +1,5 @@
 // Types into the built program, PROGRAM, on a terminal of its own, and checks what it draws.
-// It works one shift, opens its report, and goes back to compare another try.
+// It works one shift, opens its report, goes back to compare another try, and goes round the pages.
 import exec
 import net
 import settings
@@ -40,6 +40,15 @@ fn main() {
   wait_for(terminal, edit screen, "Go back?")
   terminal.add("yD\tc".bytes)
   wait_for(terminal, edit screen, "+0.5 m³/h")
+  terminal.add(" ".bytes)
+  wait_for(terminal, edit screen, "-0.5 to +0.5")
+  terminal.add(" ".bytes)
+  wait_for(terminal, edit screen, "PAUSED")
+  for page in ["tab plant", "tab trends", "Showing differences"] {
+    terminal.add("\t".bytes)
+    wait_for(terminal, edit screen, page)
+  }
+
   terminal.add("q".bytes)
 
   // Read to the end, since it can't end while the terminal's buffer is full.
