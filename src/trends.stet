@@ -1,6 +1,11 @@
 // Charts of the gauges over time. Each control sits above the gauge that answers it, so that the
 // trainee can see the delay between them. They show the readings, or their differences from the
 // last try.
+//
+// term_ui draws a canvas before it lays it out, at the size that some earlier canvas had. So all of
+// this has to work on a frame of any size, however large the window is.
+must only panic explicitly
+
 import extra/tui { Frame, Style }
 import ./app { App }
 import ./calendar { day }
@@ -8,12 +13,17 @@ import ./gauges { Gauge, Reading }
 import ./history { Column }
 import ./styles
 
+// A gauge has its scale below its figure, and its differences need a row on each side of zero.
+const min_chart_rows = 2
+
 const label_width = 22
 const bars = [" ", "▁", "▂", "▃", "▄", "▅", "▆", "▇", "█"]
 
 // Differences are drawn in dots, since few fonts have blocks that hang from the top of a row.
 const dots_above = [" ", "⣀", "⣤", "⣶", "⣿"]
 const dots_below = [" ", "⠉", "⠛", "⠿", "⣿"]
+
+type Rows = Size where it > 0
 
 table bar_style(gauge: Gauge) -> Style {
   :sewage                          => Style { color: :blue }
@@ -24,13 +34,13 @@ table bar_style(gauge: Gauge) -> Style {
 
 // A bar's height in eighths of a row. A value that's off the scale is drawn at the nearer end, and
 // the lowest bar is a thin line, so that it can be told from no reading.
-fn eighths(gauge: Gauge, value: F64, rows: Int) -> Int {
+fn eighths(gauge: Gauge, value: F64, rows: Rows) -> Int {
   share = (value - gauge.low) / (gauge.high - gauge.low)
   (share * F64(rows * 8)).round().to_int_clamped(1, rows * 8)
 }
 
 // Draws the columns so that the last one is at the frame's right edge.
-pub fn draw_chart(edit frame: Frame, gauge: Gauge, columns: [Column], top: Int, rows: Int) {
+pub fn draw_chart(edit frame: Frame, gauge: Gauge, columns: [Column], top: Size, rows: Rows) {
   for at, column in columns {
     height = eighths(gauge, column.value, rows)
     style = if column.is_alarming { styles.alarm } else { bar_style(gauge) }
@@ -53,13 +63,15 @@ fn reach(gauge: Gauge, differences: [F64?]) -> F64 {
 }
 
 // A bar's length in quarters of a row. A difference that the gauge could show has at least one.
-fn quarters(gauge: Gauge, difference: F64, limit: F64, rows: Int) -> Int {
+fn quarters(gauge: Gauge, difference: F64, limit: F64, rows: Rows) -> Int {
   least = if gauge.rounds_to_zero(difference) { 0 } else { 1 }
   (difference.abs() / limit * F64(rows * 4)).round().to_int_clamped(least, rows * 4)
 }
 
 // Draws the scale, and the columns with the last one at the frame's right edge.
-fn draw_differences(edit frame: Frame, gauge: Gauge, differences: [F64?], top: Int, rows: Int) {
+fn draw_differences(edit frame: Frame, gauge: Gauge, differences: [F64?], top: Size, rows: Rows) {
+  require rows >= min_chart_rows
+
   (limit, half) = (reach(gauge, differences), rows / 2)
   frame.put(2, top + 1, "-{gauge.figure(limit)} to +{gauge.figure(limit)}", styles.faint)
   for at, column in differences {
@@ -129,7 +141,7 @@ pub fn draw(edit frame: Frame, state: App) {
 
 // If the axis is on the last row, the charts have at least three rows, so one is free above its
 // label.
-fn draw_caption(edit frame: Frame, axis_row: Int, shows_differences: Bool) {
+fn draw_caption(edit frame: Frame, axis_row: Size, shows_differences: Bool) {
   has_own_row = axis_row + 1 < frame.rows
   caption = if shows_differences { "Showing differences" } else { "Showing readings" }
   frame.put(2, if has_own_row { axis_row + 1 } else { axis_row - 1 }, caption, styles.strong)

@@ -1,3 +1,4 @@
+import extra/tui { Frame }
 import ./calendar { hour }
 import ./controls { Controls }
 import ./gauges { Gauge }
@@ -606,13 +607,17 @@ test "starting again asks first, and brings back the same weather" {
   expect desk.state.practice == Practice.new(7) and desk.state.is_running()
 }
 
+fn Desk.send_any_but_quit(edit self, choice: u8) {
+  events = @session.active_events().filter(event => event != :key(:char('q'), :plain))
+  @session.send_event(events[Int(choice) % events.size])
+}
+
 type Choices = List<(u8, u8)> where it.size <= 40
 
 test "any keys, at any time, leave a whole screen that q quits" (choices: Choices) {
   var desk = Desk.new()
   for (choice, minutes) in choices {
-    events = desk.session.active_events().filter(event => event != :key(:char('q'), :plain))
-    desk.session.send_event(events[Int(choice) % events.size])
+    desk.send_any_but_quit(choice)
     desk.state.run(Int(minutes) * 4)
     desk.wait_beats(1)
     expect desk.shows(["The Hungry Treatment Tank", "q quit"]) and not desk.shows(["…"])
@@ -1076,4 +1081,72 @@ test "after the window has shrunk, Tab opens the differences as they are at its 
   desk.resize((80, 24))
   desk.press("\t")
   expect desk.runs == Desk.comparing_at_ten().runs
+}
+
+// A trainee with no last try, or with one that differs and either the differences or the readings.
+fn Desk.each_way_of_comparing() -> Desk {
+  var desk = Desk.comparing_at_ten()
+  desk.press(each("ny", "", "c"))
+  desk.run_until(1, 11)
+  desk
+}
+
+test "the tanks and the trends draw on a canvas of any size, even one that no window would give" (
+  columns: u8,
+  rows: u8,
+) {
+  state = Desk.each_way_of_comparing().state
+  var tanks = Frame.new((columns, rows)), charts = Frame.new((columns, rows))
+  picture.draw(edit tanks, state.practice, state.beats)
+  trends.draw(edit charts, state)
+  if columns >= min_columns and rows >= 2 {
+    expect tanks.text().starts_with("Sewage") and charts.text().starts_with("  Sewage")
+  }
+}
+
+type Move =
+  | event(u8)
+  | wait(Quarters)
+  | resize_to_fit(ExtraColumns, ExtraRows)
+  | resize(u8, u8)
+  | go_round
+
+type Moves = List<Move> where it.size <= 30
+
+// The screen that this state has in a window that has never shown anything else.
+fn first_screen(state: App, size: (Int, Int)) -> List<List<Run>> {
+  var desk = Desk { state, session: ui.Session.new(size) }
+  desk.press("")
+  desk.runs
+}
+
+fn Desk.expect_tab_goes_round(edit self, size: (Int, Int)) {
+  before = copy @state
+  for tabs in 1..=3 {
+    @press("\t")
+    page = [app.Page.plant, :trends, :reports][(Int(before.page) + tabs) % 3]
+    expect @state == App { ..before, page } and @shows([page_keys(page)])
+    expect @runs == first_screen(@state, size)
+  }
+}
+
+test "after any keys and changes of size, Tab goes round the pages and draws each one whole" (
+  moves: Moves,
+) {
+  var desk = Desk.each_way_of_comparing(), size = (80, 24)
+  for move in moves + [Move.go_round] {
+    match move {
+      :event(choice) => desk.send_any_but_quit(choice)
+      :wait(quarters) => desk.state.run(quarters * 15)
+      :resize_to_fit(columns, rows) => size = (80 + columns, 24 + rows)
+      :resize(columns, rows) => size = (Int(columns), Int(rows))
+      :go_round => if size.0 >= 80 and size.1 >= 24 and desk.state.dialog is none {
+        desk.expect_tab_goes_round(size)
+      }
+    }
+
+    desk.resize(size)
+    desk.wait_beats(1)
+    expect desk.shows(["q quit"]) == (size.0 >= 80 and size.1 >= 24)
+  }
 }
