@@ -105,7 +105,7 @@ pub fn draw(edit frame: Frame, state: App) {
   (past, reading) = (state.practice.history, state.practice.reading())
   minutes = state.zoom.minutes_a_column
   width = max(frame.columns - label_width, 0)
-  rows = max((frame.rows - 1) / Gauge.all.size, 1)
+  rows = max((frame.rows - 1) / Gauge.all.size, min_chart_rows)
 
   for at, gauge in Gauge.all {
     top = at * rows
@@ -129,7 +129,7 @@ pub fn draw(edit frame: Frame, state: App) {
         reading.text(gauge),
         if reading.is_alarming(gauge) { styles.alarm } else { styles.strong },
       )
-      if rows > 1 { frame.put(2, top + 1, scale(gauge), styles.faint) }
+      frame.put(2, top + 1, scale(gauge), styles.faint)
       draw_chart(edit frame, gauge, past.columns(gauge, minutes, width), top, rows)
     }
   }
