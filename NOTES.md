@@ -24,6 +24,10 @@ None.
     practice with the same turns at the same minutes, to the gram.
 11. The last try's figures are what really happened in it, and nothing that I do in the new try
     changes them.
+12. In any window of at least 80 by 24, with no dialog open, Tab takes me round all three pages,
+    whether I've chosen the readings or the differences.
+13. No order of keys and changes of the window's size brings up the message about a bug, with a last
+    try or without one.
 
 ## Other rules
 - The sizes, rates and limits are round textbook figures for a small town's plant, tuned so that each

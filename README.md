@@ -109,6 +109,8 @@ and the sinking speeds with the code, so tests check those against amounts worke
 - How fast microbes eat and grow, how many fail to clump, and the levels of oxygen and waste.
 - The power that each control draws, the clarity in centimeters, and the rounded average of the waste.
 - The forecast's wording, the keys, and all that's drawn on the screen, with its arrows and red gauges.
+- That Tab goes round the pages and draws each one whole, and that no message about a bug comes up, after
+  generated keys, waits and changes of the window's size, with a last try and without one.
 - That speeds, pauses and pages don't change the result.
 - That both tries, with their trends and the compared shifts, match a model that never goes back, on
   generated turns, waits and goings back.
@@ -127,3 +129,6 @@ and the sinking speeds with the code, so tests check those against amounts worke
 ## What's checked as it runs
 Sums and indexes are checked for overflow, and so are the ranges of the flows and levels. A check that
 fails is a panic, and the proofs say nothing about that case.
+
+The sums and indexes that lay out the trends and size their bars are proved never to fail, at any size of
+window. Those that work out the readings and the differences to chart are only checked.
