@@ -1,7 +1,11 @@
 # Notes
 
 ## Open questions
-None.
+- Should going back to a shift keep a call for the tanker that was made in its very first minute, as it
+  keeps that minute's turns? It doesn't, since a call can't be cancelled, and the shift could then never
+  be retried without its load.
+- Should the tanker spare a plant that's nearly empty? It doesn't, so one load can wash out a plant whose
+  last microbes have all settled. Rule 8 is read as counting its 20 kg after any load that I've called for.
 
 ## Rules that must always hold
 1. No microbes appear or vanish. What's in the plant is what it started with, plus growth, less
@@ -10,8 +14,8 @@ None.
 3. Solids go over the rim when the rising water outruns them, and at no other time.
 4. My shift report is true. Its books balance, and it opens with what the shift before closed with.
 5. The controls do what they say: nothing is discarded or returned by a pump that's off.
-6. The same weather and the same settings give the same result, at any speed. A paused plant waits
-   for me, and the forecast doesn't lie.
+6. The same weather, settings and calls for the tanker give the same result, at any speed. A paused plant
+   waits for me, and the forecast doesn't lie.
 7. Paying attention pays. A plant that's left alone gets into trouble in the first storm and after
    holidays, though later storms needn't hurt it. One that's looked after comes through. That's
    promised for a trainee who follows the coach at a notch every 15 minutes, and for no slower one.
@@ -21,13 +25,15 @@ None.
 9. On every seed, the first storm clouds the river if I leave the plant alone. It doesn't if I follow
    the coach, or if I only raise the return pump to 240 m³/h an hour ahead.
 10. Going back leaves no trace in the plant. However often I do it, my reports are those of a new
-    practice with the same turns at the same minutes, to the gram.
+    practice with the same turns and calls for the tanker at the same minutes, to the gram.
 11. The last try's figures are what really happened in it, and nothing that I do in the new try
     changes them.
 12. In any window of at least 80 by 24, with no dialog open, Tab takes me round all three pages,
     whether I've chosen the readings or the differences.
 13. No order of keys and changes of the window's size brings up the message about a bug, with a last
     try or without one.
+14. The tanker comes only when I've called it, and at most once a shift.
+15. If I never call the tanker, it makes no difference to any figure.
 
 ## Other rules
 - The sizes, rates and limits are round textbook figures for a small town's plant, tuned so that each
@@ -52,6 +58,9 @@ None.
 - Microbes decay in both tanks, and up to three times as fast in an aeration tank with no oxygen.
   Decay is rounded to a gram a minute, so it stops below about 12 kg in a layer or in a well-aired
   aeration tank. The specks in the settling tank don't decay.
+- If the settling tank has under 200 kg of floc, the tanker takes what there is, even none, and that's
+  still the shift's tanker. It leaves the specks. Its load counts as discarded even if the discard pump is off.
+- A tanker that's called in a shift's last minute belongs to that shift, so the next opens with "Tanker ready".
 - A shift is `cloudy` if it misses the clarity limit, else `dirty` if it misses the waste limit, else
   `costly` if it's over its power budget, and else `good`. It's judged on the whole numbers shown.
 - The forecast shows one spell of rain at a time, so the next can appear with only 28 hours' notice.
@@ -74,10 +83,13 @@ None.
 - Going back puts me on the tanks' page, paused, with the controls as they were set for that shift's
   first minute. The speed, the zoom, the chosen control and the choice of readings or differences stay.
   Any finished shift will do, and after a year of practice it takes two seconds at most.
+- After going back, the tanker is always ready. Earlier shifts keep their loads, and so does the last try.
+  A call that was still waiting never loads in either try. Starting again drops it too.
 - Going back again replaces the last try, unless no minute has run since I last went back. Either way,
   the comparing starts from the shift that I last went back to. Starting again forgets the last try,
   and brings back the readings.
-- A report's settings are those that the plant ran with for at least a minute.
+- A report's settings are those that the plant ran with for at least a minute. They end with "tanker" if it
+  came in that shift, and so do the last try's. If that leaves no room for their heading, it goes above them.
 - In the very minute when I left the last try, its readings are what its gauges showed as I left, with
   any turn that I'd just made. After that minute, each difference is a dash.
 - A column of a chart of differences is their mean, over the quarter hours in it that both tries ran.
