@@ -140,3 +140,10 @@ pub fn Plant.run_minute(edit self, sewage: Sewage, controls: Controls) -> Ledger
   @ledger = @ledger.plus(entries)
   entries
 }
+
+// Takes a load from the settling tank, and returns its entry in the ledger.
+pub fn Plant.load_tanker(edit self) -> Ledger {
+  entries = Ledger { discarded: @settling.load_tanker() }
+  @ledger = @ledger.plus(entries)
+  entries
+}

@@ -94,3 +94,13 @@ test "each entry in the ledger is what its name says" (
   expect least_decay - 480.0 * 5.5 <= F64(plant.ledger.decayed) <= most_decay + 480.0 * 5.5
   expect (F64(plant.ledger.discarded) - discarded).abs() <= 480.0 * 2.0
 }
+
+test "what each tanker really takes goes under discarded" {
+  var plant = Plant.new()
+  for load in [200_000, 200_000, 200_000, 131_000, 0] {
+    expect plant.load_tanker() == Ledger { discarded: load }
+  }
+
+  expect plant.ledger == Ledger { discarded: 731_000 } and plant.mass() == 4_302_000
+  expect plant.aeration == Plant.new().aeration and plant.waste_out == Plant.new().waste_out
+}

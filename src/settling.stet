@@ -25,6 +25,8 @@ const packed_crowding = 14_000
 const hindrance_power = 5
 const speck_speed = 300
 
+const tanker_grams = 200_000
+
 pub type Layer = Int where 0 <= it < layer_count
 
 // These ranges keep anything from crossing more than half a layer in a step.
@@ -259,6 +261,18 @@ pub fn SettlingTank.decay(edit self) -> Grams {
   }
 
   total
+}
+
+// Fills a tanker with floc from the floor up, or with all that there is. Returns the load.
+pub fn SettlingTank.load_tanker(edit self) -> Grams {
+  var load = 0
+  for layer in reverse 0..layer_count {
+    taken = min(@floc[layer], tanker_grams - load)
+    @floc[layer] -= taken
+    load += taken
+  }
+
+  load
 }
 
 // What left the tank in a minute.

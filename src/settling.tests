@@ -93,3 +93,15 @@ test "between two layers, floc sinks at the speed of the more crowded one" {
   _ = tank.settle(still)
   expect tank.floc[8] == upper - sunk and tank.floc[9] == lower + sunk
 }
+
+test "the tanker takes 200 kg of floc, lowest first" {
+  var tank = SettlingTank.new([0, 0, 0, 0, 9000, 50_000, 50_000, 0, 60_000, 120_000], 2000)
+  expect tank.load_tanker() == 200_000
+  expect tank == SettlingTank.new([0, 0, 0, 0, 9000, 50_000, 30_000, 0, 0, 0], 2000)
+}
+
+test "with no more than a load in the tank, the tanker takes all the floc and leaves the specks" {
+  grams = each(0, 1, 19_999, 20_000)
+  var tank = SettlingTank.new([grams; layer_count], 2000)
+  expect tank.load_tanker() == 10 * grams and tank == SettlingTank.new([0; layer_count], 2000)
+}
