@@ -310,3 +310,16 @@ test "the coach doesn't blame the rain for sludge that piled up on a dry day" {
   expect practice.plant.settling.is_outrun(settling.feed_layer - 1, practice.flows())
   expect not advise(practice).text.contains("rain")
 }
+
+test "a tanker every shift can empty the plant, and the coach still goes by what's left" {
+  var practice = Practice.new(1)
+  practice.set(Controls { return_pump: 0, discard: 0 })
+  for _ in 0..10 * 3 {
+    practice.call_tanker()
+    practice.run(8 * hour)
+    expect (advise(practice) is :washed_out) == (practice.plant.mass() < 3000)
+  }
+
+  expect advise(practice) is :washed_out
+  expect practice.reports[29].had_tanker and practice.reports[29].ledger.discarded == 0
+}

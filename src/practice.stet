@@ -9,10 +9,13 @@ import ./settings_log { SettingsLog }
 import ./settling { Flows }
 import ./town { Seed }
 
+pub type Tanker = ready | called | gone
+
 pub type Practice {
   pub readonly seed: Seed,
   pub readonly now: Time = calendar.opening_time,
   pub readonly controls: Controls = Controls {},
+  pub readonly is_tanker_called: Bool = false,
   pub readonly plant: Plant,
   // The shift that's under way, and the finished ones from the first on.
   pub readonly shift: Report,
@@ -108,6 +111,14 @@ pub fn Practice.turn(edit self, control: Control, turn: Turn) {
   @controls.turn(control, turn)
 }
 
+pub fn Practice.tanker(self) -> Tanker {
+  if @shift.had_tanker { :gone } else if @is_tanker_called { :called } else { :ready }
+}
+
+pub fn Practice.call_tanker(edit self) {
+  if @tanker() is :ready { @is_tanker_called = true }
+}
+
 pub fn Practice.sewage(self) -> Sewage { town.sewage(@seed, @now) }
 
 pub fn Practice.flows(self) -> Flows { plant.settling_flows(@sewage(), @controls) }
@@ -160,13 +171,17 @@ pub fn Practice.run_minute(edit self) {
 
   sewage = @sewage()
   liters_out = @liters_out_a_minute()
-  entries = @plant.run_minute(sewage, @controls)
+  var entries = @plant.run_minute(sewage, @controls)
+  had_tanker = replace(edit @is_tanker_called, false)
+  if had_tanker { entries = entries.plus(@plant.load_tanker()) }
+
   meters = Meters {
     liters_out,
     waste_out: @plant.waste_out,
     watts: @controls.watts(),
     budget_watts: report.budget_watts(sewage),
     controls: @controls,
+    had_tanker,
   }
 
   @now += 1

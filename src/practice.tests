@@ -111,3 +111,39 @@ test "a season at each extreme of the controls leaves every gauge readable" {
   expect practice.reports.all(shift => 0 <= shift.clarity() <= 240 and 0 <= shift.waste_out() < 300)
   expect gauges.Gauge.all.all(gauge => 0.0 <= practice.reading().value(gauge) < 20_000.0)
 }
+
+test "a minute with the tanker is the same as one without, but for the load at its end" (
+  seed: Seed,
+  moves: List<Move>,
+) {
+  var without = played(seed, moves)
+  while without.tanker() is not :ready or without.shift.minutes == 8 * hour - 1 { without.run(1) }
+
+  var called = copy without
+  called.call_tanker()
+  expect called.tanker() is :called and called.reading() == without.reading()
+
+  without.run(1)
+  called.run(1)
+  var emptied = copy without.plant
+  load = emptied.load_tanker()
+  expect called.tanker() is :gone and called.plant == emptied
+
+  (mine, theirs) = (called.shift, without.shift)
+  expect mine.ledger == theirs.ledger.plus(load)
+  expect mine.liters_out == theirs.liters_out and mine.watt_minutes == theirs.watt_minutes
+}
+
+test "however often it's called, the tanker comes once a shift, even after shifts without it" {
+  var practice = left_alone(1, day)
+  for _ in 0..4 { practice.turn(:discard, :down) }
+  for _ in 0..day {
+    practice.call_tanker()
+    practice.run(1)
+  }
+
+  practice.run(day)
+  expect practice.reports[3..].map(each => each.ledger.discarded)
+    == [200_000, 200_000, 200_000, 0, 0, 0]
+  expect practice.reports.map(each => each.had_tanker) == List.filled_by(9, at => 3 <= at < 6)
+}

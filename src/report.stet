@@ -35,6 +35,7 @@ pub data Meters {
   watts: Size,
   budget_watts: Size,
   controls: Controls,
+  had_tanker: Bool = false,
 }
 
 pub type Report {
@@ -49,6 +50,7 @@ pub type Report {
   pub readonly budget_watt_minutes: Size = 0,
   // What the plant ran with, which is none until it has run for a minute.
   pub readonly settings: Extremes? = none,
+  pub readonly had_tanker: Bool = false,
 }
   // The books balance.
   claim @closing_mass == @opening_mass + @ledger.gain()
@@ -69,6 +71,7 @@ pub fn Report.record(edit self, entries: Ledger, mass: Grams, meters: Meters) {
   @watt_minutes += meters.watts
   @budget_watt_minutes += meters.budget_watts
   @settings = controls.extremes(@settings, meters.controls)
+  if meters.had_tanker { @had_tanker = true }
 }
 
 // Whether this report is `before` with one more minute on it, in which the meters read this.
@@ -80,6 +83,7 @@ pub spec fn Report.has_metered(self, before: Report, meters: Meters) -> Bool {
     and @watt_minutes == before.watt_minutes + meters.watts
     and @budget_watt_minutes == before.budget_watt_minutes + meters.budget_watts
     and @settings == controls.extremes(before.settings, meters.controls)
+    and @had_tanker == (before.had_tanker or meters.had_tanker)
 }
 
 pub spec fn Report.is_blank(self) -> Bool {
@@ -90,6 +94,7 @@ pub spec fn Report.is_blank(self) -> Bool {
     and @watt_minutes == 0
     and @budget_watt_minutes == 0
     and @settings is none
+    and not @had_tanker
 }
 
 table shift_name(start_hour: Int) -> Str {
