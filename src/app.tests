@@ -1,16 +1,21 @@
 // These tests check going back against a plain model, which never goes back. It keeps the turns
-// that the trainee made, and makes them again in a new practice.
+// and the calls for the tanker that the trainee made, and makes them again in a new practice.
 import ./calendar { day, opening_time }
 import ./gauges { Gauge }
 
-data Made { time: Int, control: Control, turn: Turn }
-data Try { turns: List<Made> = [], end: Int = opening_time }
+type Act = turn(Control, Turn) | call_tanker
+
+data Made { time: Int, act: Act }
+data Try { acts: List<Made> = [], end: Int = opening_time }
 
 fn Try.played(self, seed: Seed, until: Int) -> Practice {
   var fresh = Practice.new(seed)
-  for made in @turns.filter(each => each.time <= until) {
+  for made in @acts.filter(each => each.time <= until) {
     fresh.run(made.time - fresh.now)
-    fresh.turn(made.control, made.turn)
+    match made.act {
+      :turn(control, turn) => fresh.turn(control, turn)
+      :call_tanker => fresh.call_tanker()
+    }
   }
 
   fresh.run(until - fresh.now)
@@ -18,7 +23,7 @@ fn Try.played(self, seed: Seed, until: Int) -> Practice {
 }
 
 type Minutes = Int where 0 <= it <= 1000
-type Step = turn(Control, Turn) | wait(Minutes) | finish_shift | beat | go_back(u8)
+type Step = turn(Control, Turn) | call_tanker | wait(Minutes) | finish_shift | beat | go_back(u8)
 type Steps = List<Step> where it.size <= 30
 
 data Model { mine: Try = Try {}, last: Try? = none, first_shift: Size = 0, has_run: Bool = false }
@@ -31,7 +36,9 @@ fn Model.wait(edit self, minutes: Int) {
 fn Model.go_back(edit self, shift: Size) {
   if @has_run { @last = @mine }
   start = opening_time + shift * 8 * hour
-  @mine = Try { turns: @mine.turns.filter(made => made.time <= start), end: start }
+  acts =
+    @mine.acts.filter(made => made.time < start or (made.time == start and made.act is :turn(_, _)))
+  @mine = Try { acts, end: start }
   @first_shift = shift
   @has_run = false
 }
@@ -42,7 +49,11 @@ fn take_step(edit state: App, edit model: Model, step: Step) {
   match step {
     :turn(control, turn) => {
       state.turn(control, turn)
-      model.mine.turns.push(Made { time: model.mine.end, control, turn })
+      model.mine.acts.push(Made { time: model.mine.end, act: :turn(control, turn) })
+    }
+    :call_tanker => {
+      state.practice.call_tanker()
+      model.mine.acts.push(Made { time: model.mine.end, act: :call_tanker })
     }
     :wait(minutes) => {
       state.run(minutes)
@@ -65,6 +76,12 @@ fn expect_same(state: App, model: Model) {
   (seed, now) = (state.practice.seed, model.mine.end)
   mine = model.mine.played(seed, now)
   expect state.practice == mine
+  for shift in state.practice.reports {
+    expect shift.had_tanker == model.mine.acts.any(made => {
+      made.act is :call_tanker and shift.start <= made.time < shift.start + 8 * hour
+    })
+  }
+
   expect (state.last_try is none) == (model.last is none)
 
   (some(kept), some(last)) = (state.last_try, model.last) else return
@@ -81,7 +98,7 @@ fn expect_same(state: App, model: Model) {
   }
 }
 
-test "however often I go back, both tries are new practices with the same turns" (
+test "however often I go back, both tries are new practices with the same turns and calls" (
   seed: Seed,
   first_try: Steps,
   choice: u8,

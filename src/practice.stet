@@ -5,7 +5,7 @@ import ./gauges { Reading }
 import ./history { History }
 import ./plant { Plant, Sewage }
 import ./report { Meters, Report }
-import ./settings_log { SettingsLog }
+import ./settings_log { Settings, SettingsLog }
 import ./settling { Flows }
 import ./town { Seed }
 
@@ -53,14 +53,15 @@ pub type Practice {
   claim every i in 0..@reports.size { is_true_report(@reports[i], @seed, @settings.all()) }
   claim is_true_report(@shift, @seed, @settings.all())
 
-fn a_minute_later(before: Plant, sewage: Sewage, set: Controls) -> Plant {
+fn a_minute_later(before: Plant, sewage: Sewage, set: Settings) -> Plant {
   var after = before
-  _ = after.run_minute(sewage, set)
+  _ = after.run_minute(sewage, set.controls)
+  if set.had_tanker { _ = after.load_tanker() }
   after
 }
 
 // A new plant, once it has run for that many minutes with these settings.
-spec fn plant_after(seed: Seed, settings: [Controls], minutes: Int) -> Plant {
+spec fn plant_after(seed: Seed, settings: [Settings], minutes: Int) -> Plant {
   if not (0 < minutes <= settings.size) { return Plant.new() }
   time = Time.of(6 * 60 + minutes - 1) else return Plant.new()
   a_minute_later(
@@ -70,7 +71,7 @@ spec fn plant_after(seed: Seed, settings: [Controls], minutes: Int) -> Plant {
   )
 }
 
-spec fn is_true_report(shift: Report, seed: Seed, settings: [Controls]) -> Bool {
+spec fn is_true_report(shift: Report, seed: Seed, settings: [Settings]) -> Bool {
   before = plant_after(seed, settings, shift.start - 6 * 60)
   after = plant_after(seed, settings, shift.start + shift.minutes - 6 * 60)
   shift.closing_mass == after.aeration.microbes + after.settling.held()
@@ -80,7 +81,7 @@ spec fn is_true_report(shift: Report, seed: Seed, settings: [Controls]) -> Bool 
     and shift.ledger.overflowed == after.ledger.overflowed - before.ledger.overflowed
 }
 
-proof fn later_settings_are_ignored(seed: Seed, a: [Controls], b: [Controls], minutes: Int) {
+proof fn later_settings_are_ignored(seed: Seed, a: [Settings], b: [Settings], minutes: Int) {
   require minutes <= a.size <= b.size, every i in 0..a.size { a[i] == b[i] }
 
   claim every m in 0..=minutes { identical(plant_after(seed, a, m), plant_after(seed, b, m)) }
@@ -142,7 +143,9 @@ fn Practice.liters_out_a_minute(self) -> Int { @flows().over_rim / hour }
 
 pub fn Practice.run_minute(edit self) {
   claim @now == old @now + 1 and @seed == old @seed and @controls == old @controls
-  claim @settings.all() == (old @settings).all() + [@controls]
+  spec was_called = old @is_tanker_called
+  claim @settings.all()
+    == (old @settings).all() + [Settings { controls: @controls, had_tanker: was_called }]
 
   // A report that has been filed never changes.
   claim @reports.size >= old @reports.size
@@ -185,7 +188,7 @@ pub fn Practice.run_minute(edit self) {
   }
 
   @now += 1
-  @settings.add_minute(@controls)
+  @settings.add_minute(Settings { controls: @controls, had_tanker })
   proof later_settings_are_ignored(@seed, (old @settings).all(), @settings.all(), old @now - 6 * 60)
   @shift.record(entries, @plant.mass(), meters)
   if @shift.minutes == report.shift_length {
@@ -209,7 +212,7 @@ pub fn Practice.run(edit self, minutes: Size) {
 pub spec fn Practice.follows(self, other: Practice) -> Bool {
   @seed == other.seed
     and @settings.is_start_of(other.settings)
-    and @controls == (other.settings.all().get(@now - 6 * 60) else other.controls)
+    and @controls == (other.settings.all().get(@now - 6 * 60)?.controls else other.controls)
 }
 
 // Whether each of this practice's reports has the same grams as the other's.
@@ -220,8 +223,9 @@ pub spec fn Practice.keeps_books_of(self, other: Practice) -> Bool {
   }
 }
 
-// The practice as it stood when that minute was about to run. It's played again from Day 1, so
-// nothing that came later can leave a trace. A year takes about a tenth of a second.
+// The practice as it stood when that minute was about to run, but with no call for the tanker
+// waiting. It's played again from Day 1, so nothing that came later can leave a trace. A year takes
+// about a tenth of a second.
 pub fn Practice.as_it_was(self, time: Time) -> Practice {
   require calendar.opening_time <= time <= @now
 
@@ -235,7 +239,7 @@ pub fn Practice.as_it_was(self, time: Time) -> Practice {
   again
 }
 
-// Runs on until that time, with the controls set as they were in `original`.
+// Runs on until that time, with the controls set and the tanker called as they were in `original`.
 pub fn Practice.replay(edit self, original: Practice, until: Time) {
   require @now <= until <= original.now
 
@@ -243,13 +247,13 @@ pub fn Practice.replay(edit self, original: Practice, until: Time) {
   claim @now == until and @seed == old @seed
   claim if was_on_course { @follows(original) }
 
-  @set_as_in(original)
   while @now < until {
+    next = @settings.next_in(original.settings) else panic("the original has run this minute")
+    @controls = next.controls
+    if next.had_tanker { @call_tanker() }
     @run_minute()
-    @set_as_in(original)
   }
-}
 
-fn Practice.set_as_in(edit self, original: Practice) {
-  @controls = @settings.next_in(original.settings) else original.controls
+  // The coming minute's call is left out, since the trainee couldn't undo it as they can a turn.
+  @controls = @settings.next_in(original.settings)?.controls else original.controls
 }

@@ -2,31 +2,34 @@
 // practice again.
 import ./controls { Controls }
 
+// All that the trainee decided about one minute.
+pub data Settings { controls: Controls = Controls {}, had_tanker: Bool = false }
+
 // Minutes count from the opening. Only those whose settings differ from the minute before are kept.
 pub type SettingsLog {
-  changes: Map<Int, Controls> = Map(),
-  latest: Controls = Controls {},
+  changes: Map<Int, Settings> = Map(),
+  latest: Settings = Settings {},
   minutes: Int = 0,
 }
   claim @minutes >= 0
   claim every minute, _ in @changes { minute < @minutes }
-  claim @latest == (spelled_out(@changes, @minutes).last() else Controls {})
+  claim @latest == (spelled_out(@changes, @minutes).last() else Settings {})
 
 // The settings of every minute so far.
-pub spec fn SettingsLog.all(self) -> [Controls] { spelled_out(@changes, @minutes) }
+pub spec fn SettingsLog.all(self) -> [Settings] { spelled_out(@changes, @minutes) }
 
-spec fn spelled_out(changes: Map<Int, Controls>, minutes: Int) -> [Controls] {
+spec fn spelled_out(changes: Map<Int, Settings>, minutes: Int) -> [Settings] {
   claim result.size == max(minutes, 0)
   claim every i in 0..minutes {
-    result[i] == (changes.get(i) else if i == 0 { Controls {} } else { result[i - 1] })
+    result[i] == (changes.get(i) else if i == 0 { Settings {} } else { result[i - 1] })
   }
 
   if minutes <= 0 { return [] }
   earlier = spelled_out(changes, minutes - 1)
-  earlier + [changes.get(minutes - 1) else earlier.last() else Controls {}]
+  earlier + [changes.get(minutes - 1) else earlier.last() else Settings {}]
 }
 
-proof fn later_changes_are_ignored(a: Map<Int, Controls>, b: Map<Int, Controls>, minutes: Int) {
+proof fn later_changes_are_ignored(a: Map<Int, Settings>, b: Map<Int, Settings>, minutes: Int) {
   require every i in 0..minutes { a.get(i) == b.get(i) }
 
   claim spelled_out(a, minutes) == spelled_out(b, minutes)
@@ -40,7 +43,7 @@ pub spec fn SettingsLog.is_start_of(self, other: SettingsLog) -> Bool {
 
 pub fn SettingsLog.new() -> SettingsLog { SettingsLog {} }
 
-pub fn SettingsLog.add_minute(edit self, set: Controls) {
+pub fn SettingsLog.add_minute(edit self, set: Settings) {
   claim @all() == (old self).all() + [set]
 
   spec before = @changes
@@ -51,7 +54,7 @@ pub fn SettingsLog.add_minute(edit self, set: Controls) {
 }
 
 // This log is the start of `longer`. Returns the settings that come next there, if any do.
-pub fn SettingsLog.next_in(self, longer: SettingsLog) -> Controls? {
+pub fn SettingsLog.next_in(self, longer: SettingsLog) -> Settings? {
   claim if @is_start_of(longer) { result == longer.all().get(@all().size) }
 
   if @minutes >= longer.minutes { return none }
