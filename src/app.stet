@@ -116,6 +116,8 @@ pub fn App.turn(edit self, control: Control, turn: Turn) {
   @practice.turn(control, turn)
 }
 
+pub fn App.call_tanker(edit self) { @practice.call_tanker() }
+
 pub fn App.next_page(edit self) { @page = Page.all[(Int(@page) + 1) % Page.all.size] }
 
 pub fn App.next_zoom(edit self) { @zoom = Zoom.all[(Int(@zoom) + 1) % Zoom.all.size] }

@@ -52,7 +52,7 @@ fn take_step(edit state: App, edit model: Model, step: Step) {
       model.mine.acts.push(Made { time: model.mine.end, act: :turn(control, turn) })
     }
     :call_tanker => {
-      state.practice.call_tanker()
+      state.call_tanker()
       model.mine.acts.push(Made { time: model.mine.end, act: :call_tanker })
     }
     :wait(minutes) => {

@@ -54,7 +54,7 @@ fn full_screen(edit state: App) {
 }
 
 table page_keys(page: app.Page) -> Str {
-  :plant   => "↑↓ choose  ←→ set  tab trends"
+  :plant   => "↑↓ choose  ←→ set  t tanker  tab trends"
   :trends  => "↑↓←→ set  z zoom  c compare  tab reports"
   :reports => "↑↓ choose  b go back  tab plant"
 }
@@ -90,6 +90,7 @@ fn control_keys(edit state: App) {
   if ui.is_pressed(:down) { state.move_selection(1) }
   if ui.is_pressed(:left) { state.turn(state.selected, :down) }
   if ui.is_pressed(:right) { state.turn(state.selected, :up) }
+  if ui.is_pressed(:char('t')) { state.call_tanker() }
 
   for control in Control.all {
     (less, more) = shortcuts(control)

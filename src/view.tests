@@ -181,7 +181,17 @@ test "the speed makes no difference to the plant" {
 }
 
 type Beats = Int where 0 <= it <= 12
-type Act = turn(Control, controls.Turn) | faster | slower | pause | next_page | help | wait(Beats)
+
+type Act =
+  | turn(Control, controls.Turn)
+  | call_tanker
+  | faster
+  | slower
+  | pause
+  | next_page
+  | help
+  | wait(Beats)
+
 type Acts = List<Act> where it.size <= 30
 
 table turn_key(control: Control, turn: controls.Turn) -> Str {
@@ -209,6 +219,10 @@ test "speeds, pauses, pages and help leave the plant as if it had run minute by 
       :turn(control, turn) => {
         desk.press(turn_key(control, turn))
         if page != 2 { plain.turn(control, turn) }
+      }
+      :call_tanker => {
+        desk.press("t")
+        if page != 2 { plain.call_tanker() }
       }
       :faster => {
         desk.press("+")
@@ -240,6 +254,7 @@ test "speeds, pauses, pages and help leave the plant as if it had run minute by 
     }
 
     expect desk.state.practice == plain
+    if page == 0 { expect desk.shows(["Tanker {plain.tanker().name}"]) }
   }
 }
 
@@ -1149,4 +1164,144 @@ test "after any keys and changes of size, Tab goes round the pages and draws eac
     desk.wait_beats(1)
     expect desk.shows(["q quit"]) == (size.0 >= 80 and size.1 >= 24)
   }
+}
+
+// The chosen report's grams, from "Microbes before" down to "Microbes after".
+fn Desk.ledger(self) -> List<Int?> {
+  [
+    "Microbes before", "+ grown", "- decayed", "- discarded", "- over the rim", "= Microbes after",
+  ].map(name => @ledger_grams(name))
+}
+
+test "the tanker waits while I'm paused, loads a minute later, and comes just once" {
+  is_impatient = each(false, true)
+  var desk = Desk.new()
+  desk.press(" -")
+  expect desk.shows(["Tanker ready", "t tanker", "q quit"]) and not desk.shows(["…"])
+
+  desk.press(if is_impatient { "ttt" } else { "t" })
+  desk.wait_beats(20)
+  expect desk.shows(["Mon 06:00", "Tanker called", "Microbes  5,033 kg"])
+
+  desk.press(" ")
+  desk.wait_beats(1)
+  expect desk.shows(["Mon 06:01", "Tanker gone", "Microbes  4,833 kg"])
+
+  desk.open(:trends)
+  expect desk.shows(["Settled   535 kg"])
+
+  desk.open(:plant)
+  desk.run_until(1, 10)
+  if is_impatient { desk.press("t") }
+  expect desk.shows(["Tanker gone"])
+
+  desk.run_until(1, 14)
+  expect desk.shows(["Tanker ready"])
+
+  desk.open(:reports)
+  expect desk.ledger() == [5_033_000, 257_241, 99_913, 309_329, 9712, 4_871_287]
+  expect desk.shows(["Power      240 kWh"])
+
+  desk.run_until(1, 22)
+  expect desk.discarded_and_left() == (116_881, 4_901_498)
+}
+
+fn Desk.discarded_and_left(self) -> (Int?, Int?) {
+  (@ledger_grams("- discarded"), @ledger_grams("= Microbes after"))
+}
+
+test "a call in a shift's last minute is that shift's, and the next has a tanker of its own" {
+  var desk = Desk.new()
+  desk.state.run(8 * hour - 1)
+  desk.press(" \tt")
+  desk.run_until(1, 14)
+  desk.press("t- ")
+  desk.wait_beats(1)
+  expect desk.shows(["Mon 14:01", "Microbes  4,663 kg", "Settled   966 kg"])
+
+  desk.open(:reports)
+  expect desk.discarded_and_left() == (314_240, 4_863_320)
+
+  desk.run_until(1, 22)
+  expect desk.discarded_and_left() == (309_921, 4_703_150)
+}
+
+fn Desk.expect_t_does_nothing(edit self, title: Str) {
+  before = copy @state
+  @press("t")
+  expect @shows([title]) and @state == before
+}
+
+test "t does nothing in a dialog, or on the reports page" {
+  var desk = Desk.at_briefing()
+  desk.expect_t_does_nothing("Your job")
+  desk.press("\rn")
+  desk.expect_t_does_nothing("Start again?")
+  desk.press("n\t\t")
+  desk.expect_t_does_nothing("The first report is filed")
+
+  // Nor does it when the keys arrive all at once.
+  desk.press("\t?t\rntn\t\tt\t")
+  expect desk.shows(["Tanker ready"])
+
+  desk.run_until(1, 14)
+  desk.open(:reports)
+  expect desk.discarded_and_left() == (114_240, 5_063_320)
+
+  desk.expect_t_does_nothing("Microbes after")
+  desk.press("b")
+  desk.expect_t_does_nothing("Go back?")
+}
+
+test "two loads before the storm save its evening shift, at every speed" {
+  var desk = Desk.new()
+  desk.press(each("-", "", "+", "++"))
+  for (day_number, hours, keys) in [(2, 22, "t"), (3, 6, "t"), (3, 22, "")] {
+    time = (day_number - 1) * calendar.day + hours * hour
+    while desk.state.practice.now < time { desk.state.run_beat() }
+    desk.press(keys)
+  }
+
+  desk.choose("Day 3 Wed evening")
+  expect desk.shows(["Verdict    good", "Clarity    96 cm", "Waste out  25 mg/L"])
+  expect desk.ledger_grams("- over the rim") == 64_986
+}
+
+fn Desk.one_load_too_many() -> Desk {
+  var desk = Desk.new()
+  for (day_number, hours) in [(2, 14), (2, 22), (3, 6)] {
+    desk.run_until(day_number, hours)
+    desk.press("t")
+  }
+
+  desk.run_until(3, 22)
+  desk
+}
+
+test "a third load leaves too few microbes for the waste" {
+  var desk = Desk.one_load_too_many()
+  desk.choose("Day 3 Wed evening")
+  expect desk.shows(["Verdict    dirty", "Clarity    186 cm", "Waste out  26 mg/L"])
+  expect desk.ledger_grams("- over the rim") == 12_558
+  expect desk.ledger_grams("= Microbes after") == 4_476_460
+}
+
+test "going back undoes a load from the shift's first minute, which the last try keeps" {
+  var desk = Desk.one_load_too_many()
+  desk.go_back_to("Day 2 Tue evening")
+  expect desk.shows(["Tanker ready"])
+
+  desk.press("\tc- ")
+  expect desk.shows(["Microbes  0 kg"])
+
+  desk.wait_beats(1)
+  expect desk.shows(["Tue 14:01", "Microbes  +200 kg", "Settled   +200 kg"])
+}
+
+test "a call that's waiting doesn't follow me when I go back or start again" {
+  var desk = Desk.new()
+  desk.run_until(1, 14)
+  desk.press("t")
+  desk.press(each("\t\tby", "ny"))
+  expect desk.shows(["Tanker ready"]) and desk.state.practice == Practice.new(1)
 }
