@@ -95,7 +95,7 @@ fn shift_table(reports: [Report], chosen: Size) -> Size {
 fn full_report(shift: Report, last: Report?) {
   ui.panel(title(shift), height: :fit, padding: (1, 0), () => {
     figures(shift)
-    headed_line("Settings", settings(shift))
+    settings_line("Settings", shift)
     if last is some(theirs) { last_try_figures(theirs) }
   })
 }
@@ -105,12 +105,13 @@ fn last_try_figures(shift: Report) {
   lines = [
     "{cell(shift, :verdict)} · {water} · power {cell(shift, :power)}",
     "over the rim {cell(shift, :lost)} · microbes after {kilograms(shift.closing_mass)} kg",
-    settings(shift),
   ]
 
   for at, line in lines {
     headed_line(if at == 0 { "Last try" } else { "" }, line, styles.last_try)
   }
+
+  settings_line("", shift, styles.last_try)
 }
 
 fn figures(shift: Report) {
@@ -135,15 +136,28 @@ fn figures(shift: Report) {
   })
 }
 
-// With the widest settings, this line just fits on the smallest screen.
+// The columns inside a report's panel on the smallest screen, and those that a heading takes.
+const panel_width = 76
+const heading_width = 10
+
 fn headed_line(heading: Str, text: Str, style: Style = styles.plain) {
-  ui.label("{heading.pad_end(10)}{text}", style: style)
+  ui.label("{heading.pad_end(heading_width)}{text}", style: style)
+}
+
+// The widest settings just fit beside a heading, so with the tanker they can need its columns too.
+fn settings_line(heading: Str, shift: Report, style: Style = styles.plain) {
+  text = settings(shift)
+  if heading_width + text.char_count() <= panel_width { return headed_line(heading, text, style) }
+
+  if not heading.is_empty() { ui.label(heading, style: style) }
+  ui.label(text.pad_start(panel_width), style: style)
 }
 
 fn settings(shift: Report) -> Text {
   ran = shift.settings else panic("a finished shift has run")
+  tanker = if shift.had_tanker { " · tanker" } else { "" }
   "air {setting_range(ran, :air)}% · return {setting_range(ran, :return_pump)} m³/h"
-    + " · discard {setting_range(ran, :discard)} m³/h"
+    + " · discard {setting_range(ran, :discard)} m³/h{tanker}"
 }
 
 fn setting_range(ran: Extremes, control: Control) -> Text {

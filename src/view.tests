@@ -1200,10 +1200,10 @@ test "the tanker waits while I'm paused, loads a minute later, and comes just on
 
   desk.open(:reports)
   expect desk.ledger() == [5_033_000, 257_241, 99_913, 309_329, 9712, 4_871_287]
-  expect desk.shows(["Power      240 kWh"])
+  expect desk.shows(["Power      240 kWh", "discard 2.0 m³/h · tanker"])
 
   desk.run_until(1, 22)
-  expect desk.discarded_and_left() == (116_881, 4_901_498)
+  expect desk.discarded_and_left() == (116_881, 4_901_498) and not desk.shows(["tanker"])
 }
 
 fn Desk.discarded_and_left(self) -> (Int?, Int?) {
@@ -1220,10 +1220,10 @@ test "a call in a shift's last minute is that shift's, and the next has a tanker
   expect desk.shows(["Mon 14:01", "Microbes  4,663 kg", "Settled   966 kg"])
 
   desk.open(:reports)
-  expect desk.discarded_and_left() == (314_240, 4_863_320)
+  expect desk.discarded_and_left() == (314_240, 4_863_320) and desk.shows(["tanker"])
 
   desk.run_until(1, 22)
-  expect desk.discarded_and_left() == (309_921, 4_703_150)
+  expect desk.discarded_and_left() == (309_921, 4_703_150) and desk.shows(["tanker"])
 }
 
 fn Desk.expect_t_does_nothing(edit self, title: Str) {
@@ -1246,7 +1246,7 @@ test "t does nothing in a dialog, or on the reports page" {
 
   desk.run_until(1, 14)
   desk.open(:reports)
-  expect desk.discarded_and_left() == (114_240, 5_063_320)
+  expect desk.discarded_and_left() == (114_240, 5_063_320) and not desk.shows(["tanker"])
 
   desk.expect_t_does_nothing("Microbes after")
   desk.press("b")
@@ -1304,4 +1304,60 @@ test "a call that's waiting doesn't follow me when I go back or start again" {
   desk.press("t")
   desk.press(each("\t\tby", "ny"))
   expect desk.shows(["Tanker ready"]) and desk.state.practice == Practice.new(1)
+}
+
+test "each try's settings have the word for its own tanker" {
+  var desk = Desk.one_load_too_many()
+  desk.go_back_to("Day 2 Tue morning")
+  desk.press("t")
+  desk.run_until(2, 22)
+
+  settings = "air 50% · return 100 m³/h · discard 2.0 m³/h"
+  desk.choose("Day 2 Tue morning")
+  expect desk.shows(["│ Settings  {settings} · tanker ", "│           {settings}   "])
+
+  desk.choose("Day 2 Tue evening")
+  expect desk.shows(["│ Settings  {settings}   ", "│           {settings} · tanker "])
+}
+
+test "with the tanker in both tries, settings of any width fit on the smallest screen" {
+  (air_keys, air) = each(("", "50"), ("a", "0 to 50"), ("A", "50 to 100"))
+  (return_keys, returned) = each(("", "100"), ("r", "0 to 100"), ("R", "100 to 400"))
+  (discard_keys, discard) = each(("", "2.0"), ("d", "0.0 to 2.0"), ("D", "2.0 to 10.0"))
+  var desk = Desk.new()
+  for is_retry in [false, true] {
+    if is_retry { desk.go_back_to("Day 1 Mon morning") }
+    desk.run_until(1, 7)
+    desk.press("t" + "{air_keys}{return_keys}{discard_keys}".repeat(20))
+    desk.run_until(1, 14)
+  }
+
+  desk.open(:reports)
+  settings = "air {air}% · return {returned} m³/h · discard {discard} m³/h · tanker"
+  expect desk.screen.count(settings) == 2 and not desk.shows(["…"])
+  expect desk.shows(["\nDay 1 Mon morning", "│ Settings", "─╯", "\nLast try", "q quit"])
+}
+
+test "the widest settings and a year's tally still leave a row for the chosen shift" {
+  var desk = Desk.new()
+  while desk.state.practice.now < 365 * calendar.day {
+    if coach.remedy(coach.advise(desk.state.practice)) is some((control, turn)) {
+      desk.state.turn(control, turn)
+    }
+
+    desk.state.run(15)
+  }
+
+  for is_retry in [false, true] {
+    if is_retry { desk.go_back_to("Day 366 Tue morning") }
+    desk.press("ard".repeat(20))
+    desk.run_until(366, 7)
+    desk.press("t" + "ARD".repeat(20))
+    desk.run_until(366, 14)
+  }
+
+  desk.open(:reports)
+  expect logbook.tally(desk.state.practice.reports).char_count() > min_columns
+  expect desk.screen.count("m³/h · tanker │") == 2 and not desk.shows(["…"])
+  expect desk.shows(["\nDay 366 Tue morning", "\nLast try", "q quit"])
 }
