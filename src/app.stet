@@ -52,6 +52,7 @@ pub fn App.go_back(edit self, shift: Size) {
   spec before = old @practice
   claim @practice.now == (6 + 8 * shift) * 60 and @practice.reports.size == shift
   claim @practice.follows(before) and @practice.keeps_books_of(before)
+  claim @practice.tanker() is :ready
   claim @page is :plant and @is_paused and @speed == old @speed and @zoom == old @zoom
 
   // What I left becomes the last try, unless no minute has run since I last went back.
@@ -93,8 +94,10 @@ pub fn App.run_beat(edit self) {
     @practice.now == old @practice.now + (old @speed).minutes_a_beat
   }
 
-  // Only the trainee moves the controls, and the weather stays as it was chosen.
+  // Only the trainee moves the controls or calls the tanker, and the weather stays as it was
+  // chosen.
   claim @practice.controls == old @practice.controls and @practice.seed == old @practice.seed
+  claim if @practice.is_tanker_called { old @practice.is_tanker_called }
   claim is_same_try(@last_try, old @last_try)
 
   if not @is_running() { return }
@@ -116,7 +119,11 @@ pub fn App.turn(edit self, control: Control, turn: Turn) {
   @practice.turn(control, turn)
 }
 
-pub fn App.call_tanker(edit self) { @practice.call_tanker() }
+pub fn App.call_tanker(edit self) {
+  claim identical(@last_try, old @last_try)
+
+  @practice.call_tanker()
+}
 
 pub fn App.next_page(edit self) { @page = Page.all[(Int(@page) + 1) % Page.all.size] }
 

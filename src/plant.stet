@@ -143,6 +143,10 @@ pub fn Plant.run_minute(edit self, sewage: Sewage, controls: Controls) -> Ledger
 
 // Takes a load from the settling tank, and returns its entry in the ledger.
 pub fn Plant.load_tanker(edit self) -> Ledger {
+  claim @settling.has_given_tanker(result.discarded)
+  claim result == Ledger { discarded: result.discarded } and @ledger == (old @ledger).plus(result)
+  claim identical(self, Plant { ..old self, settling: @settling, ledger: @ledger })
+
   entries = Ledger { discarded: @settling.load_tanker() }
   @ledger = @ledger.plus(entries)
   entries

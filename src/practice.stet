@@ -3,7 +3,7 @@ import ./calendar { Time, hour }
 import ./controls { Control, Controls, Turn }
 import ./gauges { Reading }
 import ./history { History }
-import ./plant { Plant, Sewage }
+import ./plant { Ledger, Plant, Sewage }
 import ./report { Meters, Report }
 import ./settings_log { Settings, SettingsLog }
 import ./settling { Flows }
@@ -48,6 +48,11 @@ pub type Practice {
   claim if @shift.minutes == 0 { @shift.is_blank() }
   claim @settings.all().size == @now - 6 * 60
 
+  // The tanker comes at most once a shift, and each report says whether it did.
+  claim every i in 0..@reports.size { has_true_tanker(@reports[i], @settings.all()) }
+  claim has_true_tanker(@shift, @settings.all())
+  claim not (@is_tanker_called and @shift.had_tanker)
+
   // The tanks, and the grams in every report, follow from the weather and the settings alone.
   claim identical(@plant, plant_after(@seed, @settings.all(), @now - 6 * 60))
   claim every i in 0..@reports.size { is_true_report(@reports[i], @seed, @settings.all()) }
@@ -81,10 +86,23 @@ spec fn is_true_report(shift: Report, seed: Seed, settings: [Settings]) -> Bool 
     and shift.ledger.overflowed == after.ledger.overflowed - before.ledger.overflowed
 }
 
+// How many times the tanker came in that many minutes from the opening.
+spec fn loads_after(settings: [Settings], minutes: Int) -> Int {
+  if not (0 < minutes <= settings.size) { return 0 }
+  loads_after(settings, minutes - 1) + if settings[minutes - 1].had_tanker { 1 } else { 0 }
+}
+
+spec fn has_true_tanker(shift: Report, settings: [Settings]) -> Bool {
+  before = loads_after(settings, shift.start - 6 * 60)
+  after = loads_after(settings, shift.start + shift.minutes - 6 * 60)
+  after - before == if shift.had_tanker { 1 } else { 0 }
+}
+
 proof fn later_settings_are_ignored(seed: Seed, a: [Settings], b: [Settings], minutes: Int) {
   require minutes <= a.size <= b.size, every i in 0..a.size { a[i] == b[i] }
 
   claim every m in 0..=minutes { identical(plant_after(seed, a, m), plant_after(seed, b, m)) }
+  claim every m in 0..=minutes { loads_after(a, m) == loads_after(b, m) }
 
   if minutes > 0 { later_settings_are_ignored(seed, a, b, minutes - 1) }
 }
@@ -99,6 +117,8 @@ spec fn Practice.latest(self) -> Report {
 }
 
 pub fn Practice.new(seed: Seed) -> Practice {
+  claim result.tanker() is :ready
+
   fresh = Plant.new()
   Practice { seed, plant: fresh, shift: Report.new(calendar.opening_time, fresh.mass()) }
 }
@@ -117,6 +137,8 @@ pub fn Practice.tanker(self) -> Tanker {
 }
 
 pub fn Practice.call_tanker(edit self) {
+  claim identical(self, Practice { ..old self, is_tanker_called: not old @shift.had_tanker })
+
   if @tanker() is :ready { @is_tanker_called = true }
 }
 
@@ -141,9 +163,30 @@ pub fn Practice.reading(self) -> Reading {
 
 fn Practice.liters_out_a_minute(self) -> Int { @flows().over_rim / hour }
 
+// Runs the plant for a minute, and then loads any tanker. Returns the entries for both.
+fn run_plant(edit tanks: Plant, sewage: Sewage, set: Settings) -> Ledger {
+  claim identical(tanks, a_minute_later(old tanks, sewage, set))
+  claim tanks.ledger == (old tanks.ledger).plus(result)
+    and tanks.opening_mass == old tanks.opening_mass
+
+  spec sludge = old tanks.settling
+  spec water = plant.settling_flows(sewage, set.controls)
+  claim result.overflowed == sludge.floc_escaping(water) + sludge.specks_escaping(water)
+  claim {
+    load = result.discarded - sludge.pumped_away(water)
+    if set.had_tanker { tanks.settling.has_given_tanker(load) } else { load == 0 }
+  }
+
+  entries = tanks.run_minute(sewage, set.controls)
+  if set.had_tanker { entries.plus(tanks.load_tanker()) } else { entries }
+}
+
 pub fn Practice.run_minute(edit self) {
   claim @now == old @now + 1 and @seed == old @seed and @controls == old @controls
+
+  // The tanker comes just if it was called, and that uses up the call.
   spec was_called = old @is_tanker_called
+  claim not @is_tanker_called
   claim @settings.all()
     == (old @settings).all() + [Settings { controls: @controls, had_tanker: was_called }]
 
@@ -159,7 +202,11 @@ pub fn Practice.run_minute(edit self) {
   spec water = plant.settling_flows(arriving, old @controls)
   spec sludge = (old @plant).settling
   spec before = old @shift
-  claim @latest().ledger.discarded == before.ledger.discarded + sludge.pumped_away(water)
+  claim {
+    load = @latest().ledger.discarded - before.ledger.discarded - sludge.pumped_away(water)
+    if was_called { @plant.settling.has_given_tanker(load) } else { load == 0 }
+  }
+
   claim @latest().ledger.overflowed
     == before.ledger.overflowed + sludge.floc_escaping(water) + sludge.specks_escaping(water)
   claim @latest().has_metered(before, Meters {
@@ -168,29 +215,33 @@ pub fn Practice.run_minute(edit self) {
     watts: @controls.watts(),
     budget_watts: report.budget_watts(arriving),
     controls: @controls,
+    had_tanker: was_called,
   })
 
   if @now % history.interval == 0 { @history.add(@now, @reading()) }
 
   sewage = @sewage()
   liters_out = @liters_out_a_minute()
-  var entries = @plant.run_minute(sewage, @controls)
-  had_tanker = replace(edit @is_tanker_called, false)
-  if had_tanker { entries = entries.plus(@plant.load_tanker()) }
-
+  decided = Settings { controls: @controls, had_tanker: @is_tanker_called }
+  entries = run_plant(edit @plant, sewage, decided)
   meters = Meters {
     liters_out,
     waste_out: @plant.waste_out,
     watts: @controls.watts(),
     budget_watts: report.budget_watts(sewage),
     controls: @controls,
-    had_tanker,
+    had_tanker: decided.had_tanker,
   }
 
   @now += 1
-  @settings.add_minute(Settings { controls: @controls, had_tanker })
+  @is_tanker_called = false
+  @settings.add_minute(decided)
   proof later_settings_are_ignored(@seed, (old @settings).all(), @settings.all(), old @now - 6 * 60)
   @shift.record(entries, @plant.mass(), meters)
+  prove @shift.ledger == before.ledger.plus(entries)
+  prove @plant.ledger == (old @plant).ledger.plus(entries)
+  prove identical(@plant, plant_after(@seed, @settings.all(), @now - 6 * 60))
+  prove is_true_report(@shift, @seed, @settings.all())
   if @shift.minutes == report.shift_length {
     @reports.push(@shift)
     @shift = Report.new(@now, @plant.mass())
@@ -199,20 +250,23 @@ pub fn Practice.run_minute(edit self) {
 
 pub fn Practice.run(edit self, minutes: Size) {
   claim @now == old @now + minutes and @seed == old @seed and @controls == old @controls
+  claim @is_tanker_called == (old @is_tanker_called and minutes == 0)
 
   for done in 0..minutes {
     invariant @now == old @now + done and @seed == old @seed and @controls == old @controls
+    invariant @is_tanker_called == (old @is_tanker_called and done == 0)
 
     @run_minute()
   }
 }
 
-// Whether this practice has the other's weather, has run each minute with the other's settings, and
-// has its controls as the other did at this time.
+// Whether this practice has the other's weather, has run each minute with the other's settings, has
+// its controls as the other did at this time, and has no call for the tanker waiting.
 pub spec fn Practice.follows(self, other: Practice) -> Bool {
   @seed == other.seed
     and @settings.is_start_of(other.settings)
     and @controls == (other.settings.all().get(@now - 6 * 60)?.controls else other.controls)
+    and not @is_tanker_called
 }
 
 // Whether each of this practice's reports has the same grams as the other's.
@@ -243,11 +297,18 @@ pub fn Practice.as_it_was(self, time: Time) -> Practice {
 pub fn Practice.replay(edit self, original: Practice, until: Time) {
   require @now <= until <= original.now
 
-  spec was_on_course = old @seed == original.seed and (old @settings).is_start_of(original.settings)
+  spec was_on_course = old @seed == original.seed
+    and (old @settings).is_start_of(original.settings)
+    and not old @is_tanker_called
   claim @now == until and @seed == old @seed
   claim if was_on_course { @follows(original) }
 
   while @now < until {
+    invariant if was_on_course {
+      @settings.is_start_of(original.settings) and not @is_tanker_called
+    }
+
+    proof if was_on_course { replayed_calls_are_taken(self, original) }
     next = @settings.next_in(original.settings) else panic("the original has run this minute")
     @controls = next.controls
     if next.had_tanker { @call_tanker() }
@@ -256,4 +317,26 @@ pub fn Practice.replay(edit self, original: Practice, until: Time) {
 
   // The coming minute's call is left out, since the trainee couldn't undo it as they can a turn.
   @controls = @settings.next_in(original.settings)?.controls else original.controls
+}
+
+// The original had one tanker a shift at most, so no call that's played again finds it gone.
+proof fn replayed_calls_are_taken(again: Practice, original: Practice) {
+  require again.settings.is_start_of(original.settings) and again.now < original.now
+
+  spec all = original.settings.all()
+  spec minute = again.now - 6 * 60
+  claim not (all[minute].had_tanker and again.shift.had_tanker)
+
+  shift = original.reports.get(again.reports.size) else original.shift
+  prove shift.start == again.shift.start and has_true_tanker(shift, all)
+  later_settings_are_ignored(again.seed, again.settings.all(), all, minute)
+  loads_only_add_up(all, minute + 1, shift.start + shift.minutes - 6 * 60)
+}
+
+proof fn loads_only_add_up(settings: [Settings], earlier: Int, later: Int) {
+  require 0 <= earlier <= later <= settings.size
+
+  claim loads_after(settings, earlier) <= loads_after(settings, later)
+
+  if earlier < later { loads_only_add_up(settings, earlier, later - 1) }
 }

@@ -263,8 +263,23 @@ pub fn SettlingTank.decay(edit self) -> Grams {
   total
 }
 
+// Whether this load was 200 kg, or was less and has left the tank with no floc.
+pub spec fn SettlingTank.has_given_tanker(self, load: Int) -> Bool {
+  load == 200_000 or (0 <= load < 200_000 and @floc.sum() == 0)
+}
+
 // Fills a tanker with floc from the floor up, or with all that there is. Returns the load.
 pub fn SettlingTank.load_tanker(edit self) -> Grams {
+  claim @has_given_tanker(result) and @held() + result == old @held()
+  claim @specks == old @specks
+
+  // No layer gains any floc, and none loses any while some is left below it.
+  claim every layer in 0..layer_count { @floc[layer] <= (old @floc)[layer] }
+  claim every layer in 0..layer_count {
+    @floc[layer] == (old @floc)[layer]
+      or every lower in layer + 1..layer_count { @floc[lower] == 0 }
+  }
+
   var load = 0
   for layer in reverse 0..layer_count {
     taken = min(@floc[layer], tanker_grams - load)
