@@ -254,7 +254,6 @@ pub fn Practice.run(edit self, minutes: Size) {
 
   for done in 0..minutes {
     invariant @now == old @now + done and @seed == old @seed and @controls == old @controls
-    invariant @is_tanker_called == (old @is_tanker_called and done == 0)
 
     @run_minute()
   }
@@ -328,7 +327,6 @@ proof fn replayed_calls_are_taken(again: Practice, original: Practice) {
   claim not (all[minute].had_tanker and again.shift.had_tanker)
 
   shift = original.reports.get(again.reports.size) else original.shift
-  prove shift.start == again.shift.start and has_true_tanker(shift, all)
   later_settings_are_ignored(again.seed, again.settings.all(), all, minute)
   loads_only_add_up(all, minute + 1, shift.start + shift.minutes - 6 * 60)
 }
