@@ -1,5 +1,6 @@
 // Types into the built program, PROGRAM, on a terminal of its own, and checks what it draws.
-// It works one shift, opens its report, goes back to compare another try, and goes round the pages.
+// It works one shift with a tanker, opens its report, goes back to compare another try, and goes
+// round the pages.
 import exec
 import net
 import settings
@@ -32,10 +33,16 @@ fn main() {
   wait_for(terminal, edit screen, "50 %")
   terminal.add("A".bytes)
   wait_for(terminal, edit screen, "55 %")
+  for (keys, tanker) in [(" ", "ready"), ("t", "called"), (" ", "gone")] {
+    terminal.add(keys.bytes)
+    wait_for(terminal, edit screen, "Tanker {tanker}")
+  }
+
   terminal.add("++".bytes)
   wait_for(terminal, edit screen, "evening shift")
-  terminal.add("\t\t".bytes)
+  terminal.add(" \t\t\x1b[H".bytes)
   wait_for(terminal, edit screen, "Microbes after")
+  wait_for(terminal, edit screen, "m³/h · tanker")
   terminal.add("b".bytes)
   wait_for(terminal, edit screen, "Go back?")
   terminal.add("yD\tc".bytes)

@@ -1,4 +1,5 @@
-// Times going back after a year of practice, in which a control was turned every minute.
+// Times going back after a year of practice, in which a control was turned every minute and the
+// tanker came every shift.
 import /src/app { App }
 import /src/calendar { day }
 
@@ -6,6 +7,7 @@ fn main() {
   var state = App.new(1)
   for minute in 0..365 * day {
     state.turn(:air, if minute % 2 == 0 { :up } else { :down })
+    state.call_tanker()
     state.run(1)
   }
 
