@@ -15,6 +15,7 @@ It needs a UTF-8 terminal of at least 80 by 24, and opens with a briefing.
 |-|-|
 | ↑ ↓ and ← → | Choose a control, and set it |
 | a A, r R, d D | Lower or raise the air, the return pump or the discard pump |
+| t | On the tanks' page or the trends page, call the sludge tanker |
 | Tab | Go round the pages: the live tanks, the trends (z zooms) and the shift reports |
 | b | On the reports page, go back to the start of the chosen shift |
 | c | On the trends page, switch between the readings and the differences from the last try |
@@ -30,6 +31,10 @@ If you wash out nearly all the microbes, it teaches you to grow them back, as lo
 For a first lesson, press `a` five times, then Tab, and watch how long the oxygen, the waste and the
 clarity each take to notice.
 
+When rain is near and the settling tank is full, press `t` for the tanker. There's one a shift, and a call
+can't be cancelled. At the end of the next minute it takes 200 kg of floc from the bottom of that tank, or
+what there is, which the report counts as discarded. One load too many leaves too few microbes for the waste.
+
 To retry a storm, choose a shift on the reports page and press `b`. The practice that you leave becomes
 the last try. As you finish its shifts again, their reports give both tries' figures and settings, and
 the page sums them up. On the trends page, `c` charts your readings less the last try's, with more above
@@ -39,9 +44,9 @@ a zero line and less below it. That takes the daily rhythm away, and leaves what
 **The ledger**
 - No microbes appear or vanish. The tanks hold what they started with, plus the recorded growth,
   less the recorded decay, discard and overflow, to the gram. No tank or layer holds less than nothing.
-- Each gram goes under the right entry. Discard is what the discard pump took, overflow is what
-  crossed the rim, decay is what died in both tanks, and growth is the rest. That growth matches the
-  waste eaten is only tested.
+- Each gram goes under the right entry. Discard is what the discard pump and the tanker took, overflow
+  is what crossed the rim, decay is what died in both tanks, and growth is the rest. That growth matches
+  the waste eaten is only tested.
 - Floc decays at 6% a day in the settling tank, and microbes at one to three times that in the aeration
   tank, to the nearest gram a minute. How that pace follows the oxygen is only tested.
 
@@ -67,6 +72,15 @@ a zero line and less below it. That takes the daily rhythm away, and leaves what
 - A beat of the clock changes nothing while the plant is paused or a dialog is open. Otherwise it
   moves the plant's clock on by the speed's minutes, and leaves the controls alone.
 
+**The tanker**
+- It comes in a minute just if a call was waiting, and at most once a shift. Time passing and turns of
+  the controls never call it. Each report records whether it came.
+- A call is taken unless the tanker has come in that shift, and changes nothing else until time passes.
+- It loads after all else in its minute. It takes 200 kg of floc from the settling tank, or all the floc
+  if there's less, and none from a layer while a lower one has any. It takes no specks and no water, and
+  uses no power. The load goes under discarded, on the report that has that minute.
+- A minute with no call waiting has no load.
+
 **The reports**
 - Each shift report's books balance. It opens with what the one before closed with, and the latest
   closes with what's in the tanks. Each of the reports' four entries adds up to the plant's.
@@ -79,13 +93,13 @@ a zero line and less below it. That takes the daily rhythm away, and leaves what
 
 **Going back**
 - The tanks, and the grams of microbes in every report, are those of a new plant that has run with the
-  same weather and the same settings at each minute, however often you've gone back.
+  same weather, and the same settings and tankers at each minute, however often you've gone back.
 - Going back puts you at the start of the chosen shift, paused, with the controls as they were set for
-  its first minute. Just the earlier reports are left, each with the grams that it had. That their other
-  figures and the trends come back too is only tested.
+  its first minute and the tanker ready. Just the earlier reports are left, each with the grams that it
+  had. That their other figures and the trends come back too is only tested.
 - The practice that you left becomes the last try, whole, unless no minute has run since you last went
-  back, when the last try stays. Running the plant and turning the controls never change it. Picking its
-  reports to compare, and working out the differences, are only tested.
+  back, when the last try stays. Running the plant, turning the controls and calling the tanker never
+  change it. Picking its reports to compare, and working out the differences, are only tested.
 
 **The forecast**
 - A storm stays in the forecast until it's over, and no rain comes before it. At its height, a shower
@@ -111,9 +125,11 @@ and the sinking speeds with the code, so tests check those against amounts worke
 - The forecast's wording, the keys, and all that's drawn on the screen, with its arrows and red gauges.
 - That Tab goes round the pages and draws each one whole, and that no message about a bug comes up, after
   generated keys, waits and changes of the window's size, with a last try and without one.
+- That `t` calls the tanker on just the tanks' page and the trends page, with no dialog open, and that
+  the words about it are right and fit in 80 by 24.
 - That speeds, pauses and pages don't change the result.
 - That both tries, with their trends and the compared shifts, match a model that never goes back, on
-  generated turns, waits and goings back.
+  generated turns, calls for the tanker, waits and goings back.
 - That going back after a year takes under two seconds, even with a turn every minute.
 - That attention pays. A trainee who follows the coach, at one notch every quarter of an hour, meets
   the permit for five weeks on generated seeds, and for a year on two. A slower one can miss it.

@@ -158,6 +158,26 @@ test "from 20 kg up, at any time and from any settings, the coach has the plant 
   practice.run(wait)
   practice.drain_to(each(20, kilograms) * 1000 + 200)
   practice.set(settings)
+  expect_recovery(edit practice)
+}
+
+test "the coach has the plant back in 28 days after a tanker has left as little as 20 kg" (
+  seed: town.Seed,
+  wait: Fortnight,
+  settings: Controls,
+) {
+  set_time_limit(120s)
+  var practice = Practice.new(seed)
+  practice.run(wait)
+  practice.drain_to(221_000)
+  practice.turn_fully(:discard, :down)
+  practice.call_tanker()
+  practice.run(1)
+  practice.set(settings)
+  expect_recovery(edit practice)
+}
+
+fn expect_recovery(edit practice: Practice) {
   expect practice.plant.mass() >= 20_000
 
   deadline = practice.now + 28 * day
