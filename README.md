@@ -52,12 +52,13 @@ a zero line and less below it. That takes the daily rhythm away, and leaves what
 
 **Settling**
 - The sinking speed of floc, which is clumped microbes, never rises with crowding.
-- The floc that passes between two layers moves at the speed of the more crowded one, together with
-  the water's. So a more crowded layer never sends down a greater share of its floc, give or take a
-  gram, and never lets more in from above.
+- Between two layers, floc sinks at the speed of the more crowded one, while the water carries it up or
+  down. So a more crowded layer never sends down a greater share of its floc, give or take a gram, and
+  never lets more in from above.
 - Floc goes over the rim only when the rising water is faster than the top layer sinks, and it goes
   at the difference between those speeds, rounded down to a gram a minute. So some does go, if that
-  layer has at least 300 mg/L. The same holds for loose specks at their own speed.
+  layer has at least 300 mg/L. The same holds for specks, the microbes that haven't clumped, at their
+  own speed.
 - A layer counts as outrun just when it's above the feed and the water rises faster than its floc
   sinks. That the arrows are drawn in those layers is only tested.
 
@@ -66,27 +67,28 @@ a zero line and less below it. That takes the daily rhythm away, and leaves what
   in the water it's set to move, give or take a gram a minute.
 - The aeration tank gets the air that's set, and the water and the waste that the town sends.
 - Microbes leave the aeration tank in proportion to the water that flows through it. It gets back just
-  what the return pump takes.
+  what the return pump takes. How many reach the settling tank as floc, and how many as specks, is only
+  tested.
 - A turn moves just that control, by one notch, and stops at its ends. It changes nothing in the tanks
   until time passes.
 - A beat of the clock changes nothing while the plant is paused or a dialog is open. Otherwise it
   moves the plant's clock on by the speed's minutes, and leaves the controls alone.
 
 **The tanker**
-- It comes in a minute just if a call was waiting, and at most once a shift. Time passing and turns of
-  the controls never call it. Each report records whether it came.
+- It comes in the next minute if a call is waiting, and never otherwise. That nothing but `t` makes a
+  call is only tested.
+- It comes at most once a shift, and each report records whether it came.
 - A call is taken unless the tanker has come in that shift, and changes nothing else until time passes.
 - It loads after all else in its minute. It takes 200 kg of floc from the settling tank, or all the floc
   if there's less, and none from a layer while a lower one has any. It takes no specks and no water, and
   uses no power. The load goes under discarded, on the report that has that minute.
-- A minute with no call waiting has no load.
 
 **The reports**
 - Each shift report's books balance. It opens with what the one before closed with, and the latest
   closes with what's in the tanks. Each of the reports' four entries adds up to the plant's.
 - Every minute is in one 8-hour shift, and running the plant never changes a report that's been filed.
-  A minute adds its own outflow, the waste in that outflow, its power and its budget to its report.
-  It widens the report's lowest and highest settings just enough to take in its own.
+- Each minute adds its outflow, the waste in that outflow, its power and its budget to its shift's
+  report, which also keeps the lowest and highest settings that the plant ran with.
 - The power budget is 8 kW, plus 0.35 kWh a kilogram of waste, plus 0.04 kWh a m³, to within 2 W.
 - The verdict follows from the report's clarity, waste and power. A shift is cloudy exactly when its
   outflow averaged more than 30 mg/L of microbes.
@@ -99,25 +101,29 @@ a zero line and less below it. That takes the daily rhythm away, and leaves what
   had. That their other figures and the trends come back too is only tested.
 - The practice that you left becomes the last try, whole, unless no minute has run since you last went
   back, when the last try stays. Running the plant, turning the controls and calling the tanker never
-  change it. Picking its reports to compare, and working out the differences, are only tested.
+  change it. Picking its reports to compare, replaying it for its readings, and working out the
+  differences are only tested.
 
 **The forecast**
 - A storm stays in the forecast until it's over, and no rain comes before it. At its height, a shower
   adds 160 m³/h, a storm 320 and a cloudburst 400. Rain never begins on the day after a holiday.
-- The first storm never both begins at 17:00 or later and ends by 11:00 the next day. That such a storm
-  comes just six hours earlier, and that other weather stays put, is only tested.
+- The first storm never comes and goes overnight, between 17:00 and 11:00. That one that's due then
+  comes six hours earlier, and that other weather stays put, is only tested.
 - A holiday comes when it's forecast, with 30% of the usual waste, and the day after has 118%.
   Rain adds 60 g of waste a m³ for its first three hours, and otherwise leaves the waste as it is.
 
 **The coach**
-- It gives advice that speaks of rain, dry weather or a holiday only when the forecast agrees.
+- It speaks of rain only when some is falling or under two days off, and never calls it dry in the rain.
+  It speaks of a holiday only from the day before to the day after. That it warns you in time, and of
+  the rain that matters, is only tested.
 - It says to start again exactly when under 3 kg of microbes are left, and teaches the recovery exactly
   from there to just under 100 kg.
 - In a recovery it asks only for less discard, more return or more air. It doesn't stop asking while
   the discard pump is on, or the return pump or the air is off. That its advice works is only tested.
 
-The proofs stop at those figures, and don't reach the words or the screen. They share the tanks' sizes
-and the sinking speeds with the code, so tests check those against amounts worked by hand.
+The proofs say what a turn, a call or a minute does to the figures. That the plant gets just the turns and
+calls that you made is only tested, as are the words and the screen. The proofs take the tanks' sizes, the
+sinking speeds and the town's usual sewage from the code, so tests check those against amounts worked by hand.
 
 ## What's only tested
 - How fast microbes eat and grow, how many fail to clump, and the levels of oxygen and waste.
