@@ -1,11 +1,7 @@
 # Notes
 
 ## Open questions
-- Should going back to a shift keep a call for the tanker that was made in its very first minute, as it
-  keeps that minute's turns? It doesn't, since a call can't be cancelled, and the shift could then never
-  be retried without its load.
-- Should the tanker spare a plant that's nearly empty? It doesn't, so one load can wash out a plant whose
-  last microbes have all settled. Rule 8 is read as counting its 20 kg after any load that I've called for.
+None.
 
 ## Rules that must always hold
 1. No microbes appear or vanish. What's in the plant is what it started with, plus growth, less
@@ -20,8 +16,8 @@
    holidays, though later storms needn't hurt it. One that's looked after comes through. That's
    promised for a trainee who follows the coach at a notch every 15 minutes, and for no slower one.
 8. The coach never tells me to start again while 3 kg are left. If I start to follow it with 20 kg or
-   more, at a notch every 15 minutes, it never does. Within 28 days the plant then has 3,000 kg, and a
-   shift meets the permit.
+   more, after any load that I've called for, at a notch every 15 minutes, it never does. Within 28 days
+   the plant then has 3,000 kg, and a shift meets the permit.
 9. On every seed, the first storm clouds the river if I leave the plant alone. It doesn't if I follow
    the coach, or if I only raise the return pump to 240 m³/h an hour ahead.
 10. Going back leaves no trace in the plant. However often I do it, my reports are those of a new
@@ -34,6 +30,11 @@
     try or without one.
 14. The tanker comes only when I've called it, and at most once a shift.
 15. If I never call the tanker, it makes no difference to any figure.
+16. The coach never asks for less air until the plant has run 15 minutes with no more air than is set now.
+    Minutes before the opening count as 50%.
+17. In a window that's large enough, no single key but Ctrl-C loses a finished shift or a last try. It
+    takes one key to bring up a question, and `y` to answer it.
+18. Every column on the trends page lies within the scale that's shown beside it.
 
 ## Other rules
 - The sizes, rates and limits are round textbook figures for a small town's plant, tuned so that each
@@ -41,6 +42,9 @@
 - A practice starts on a Monday at 06:00 and has no end. Nothing is saved. Quitting prints a line
   that sums up the finished shifts. Its count "within budget" is of those that met the permit. A
   further line counts the times that I went back since I last started again, if there were any.
+- With a finished shift or a last try, `q` asks "Quit?" in place of any open dialog, and the plant waits.
+  Escape or `n` returns me to my page, and not to that dialog. Another `q` does nothing. In a window that's
+  too small, `q` quits at once, even if the question was open.
 - Starting again sets the plant running at the usual speed, even if it was paused.
 - Every four days bring one shower, storm or cloudburst, and the first is always a storm. The return
   pump can handle a storm, unless the population has been built up. A cloudburst can also need it
@@ -67,10 +71,12 @@
 - The coach plans for the storm or cloudburst in the forecast, from two days before it until it stops,
   and for the rush after a holiday from 04:00 that day. It puts the permit before the power budget,
   and never eases off the return pump while it's raining.
+- Where rule 16 stops the coach from asking for less air, it says to give the oxygen time to answer. After
+  going back, the minutes that count are the new try's, including those that it kept.
 - From 3 kg to just under 100 kg in the plant, the coach teaches only the recovery: the discard pump
   off, then the return pump up to 240 m³/h, then more air while that's off or the oxygen is under
-  1.2 mg/L. Then it says that the microbes are growing back. Under 3 kg it says to start again. It
-  goes by grams, so it can say that while the gauge rounds up to 3 kg.
+  1.2 mg/L. Then it says that the microbes are growing back. Under 3 kg it says to go back or start
+  again. It goes by grams, so it can say that while the gauge rounds up to 3 kg.
 - A washed-out population grows back from a few kilograms in two or three weeks, and from its last few
   hundred grams never does.
 - The power budget follows the sewage: 8 kW, plus 0.35 kWh a kilogram of waste, plus 0.04 kWh a m³.
@@ -79,12 +85,16 @@
 - A gauge turns red exactly when the oxygen is under 1.0 mg/L, the waste shown is over 25 mg/L, or the
   clarity is under 60 cm. The oxygen is judged before it's rounded, so a red one can read 1.0.
 - The controls work on the tanks' page and the trends page. The trends go back a fortnight.
+- On the trends page, an end of a scale of readings moves out to the farthest column in view that lies past
+  it, rounded outward to a whole number. The small charts on the tanks' page keep the usual scales.
+- A label on the time axis is shown whole, or else only its tick is.
 - The plant waits while the window is too small to show it.
 - Going back puts me on the tanks' page, paused, with the controls as they were set for that shift's
   first minute. The speed, the zoom, the chosen control and the choice of readings or differences stay.
   Any finished shift will do, and after a year of practice it takes two seconds at most.
-- After going back, the tanker is always ready. Earlier shifts keep their loads, and so does the last try.
-  A call that was still waiting never loads in either try. Starting again drops it too.
+- After going back, the tanker is always ready, even if it was called in that shift's first minute. Earlier
+  shifts keep their loads, and so does the last try. A call that was still waiting never loads in either
+  try. Starting again drops it too.
 - Going back again replaces the last try, unless no minute has run since I last went back. Either way,
   the comparing starts from the shift that I last went back to. Starting again forgets the last try,
   and brings back the readings.
