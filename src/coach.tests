@@ -343,3 +343,22 @@ test "a tanker every shift can empty the plant, and the coach still goes by what
   expect advise(practice) is :washed_out
   expect practice.reports[29].had_tanker and practice.reports[29].ledger.discarded == 0
 }
+
+// Plays as a trainee who pauses on every hour, and turns a notch for as long as the coach asks.
+fn coached_hourly(seed: town.Seed, days: Int) -> Practice {
+  var practice = Practice.new(seed)
+  for _ in 0..days * 24 {
+    while remedy(advise(practice)) is some((control, turn)) { practice.turn(control, turn) }
+    practice.run(hour)
+  }
+
+  practice
+}
+
+test "a trainee who pauses every hour to do all that the coach asks meets the permit for a week" {
+  practice = coached_hourly(1, 7)
+  evening = practice.reports[1]
+  expect (evening.verdict(), evening.clarity(), evening.waste_out()) == (:costly, 120, 15)
+  expect (evening.kilowatt_hours(), evening.ledger.overflowed) == (321, 17_687)
+  expect practice.reports.size == 21 and practice.breaches() == 0
+}

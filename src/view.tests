@@ -1361,3 +1361,25 @@ test "the widest settings and a year's tally still leave a row for the chosen sh
   expect desk.screen.count("m³/h · tanker │") == 2 and not desk.shows(["…"])
   expect desk.shows(["\nDay 366 Tue morning", "\nLast try", "q quit"])
 }
+
+const oxygen_to_spare = "There's oxygen to spare"
+const give_it_time = "You've turned the air down. Give the oxygen time to answer."
+
+test "once I've turned the air down, the coach gives the oxygen 15 minutes to answer" {
+  var desk = Desk.new()
+  for (keys, air, advice) in [
+    (" -", "50 %", oxygen_to_spare),
+    ("a", "45 %", give_it_time),
+    ("A", "50 %", oxygen_to_spare),
+    ("a ", "45 %", give_it_time),
+  ] {
+    desk.press(keys)
+    expect desk.shows(["Mon 06:00", air, advice])
+  }
+
+  desk.wait_beats(14)
+  expect desk.shows(["Mon 06:14", give_it_time])
+
+  desk.wait_beats(1)
+  expect desk.shows(["Mon 06:15", oxygen_to_spare])
+}
