@@ -147,6 +147,14 @@ pub fn advise(practice: Practice) -> Advice {
     }
   }
 
+  // It never asks for less air until the plant has run 15 minutes with no more than is set now.
+  spec minutes = practice.now - 6 * 60
+  spec has_oxygen_answered = every minute in minutes - 15..minutes {
+    practice.settings.air_at(minute) <= practice.controls.air
+  }
+
+  claim if remedy(result) is some((:air, :down)) { has_oxygen_answered }
+
   plant = practice.plant
   set = practice.controls
   if plant.mass() < washed_out_grams { return :washed_out }

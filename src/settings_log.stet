@@ -18,6 +18,11 @@ pub type SettingsLog {
 // The settings of every minute so far.
 pub spec fn SettingsLog.all(self) -> [Settings] { spelled_out(@changes, @minutes) }
 
+// Minutes before the opening count as 50%.
+pub spec fn SettingsLog.air_at(self, minute: Int) -> Int {
+  @all().get(minute)?.controls.air else 10
+}
+
 spec fn spelled_out(changes: Map<Int, Settings>, minutes: Int) -> [Settings] {
   claim result.size == max(minutes, 0)
   claim every i in 0..minutes {
