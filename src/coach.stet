@@ -3,6 +3,7 @@ import ./calendar { day, hour }
 import ./controls { Control, Controls, Turn }
 import ./practice { Practice }
 import ./report
+import ./settings_log
 import ./settling
 import ./town
 
@@ -23,6 +24,7 @@ pub table Advice  | is_urgent: Bool | text: Str {
   too_few         | false           | "Discard less, or there will be too few microbes for the waste."
   too_many        | false           | "Discard more, or the sludge will get too thick to settle."
   spare_air       | false           | "There's oxygen to spare. Less air would save power."
+  wait_for_oxygen | false           | "You've turned the air down. Give the oxygen time to answer."
   spare_pumping   | false           | "The sludge is low and it's dry. Ease off the return pump."
   ride_it_out     | false           | "The water is outrunning the sludge. Hold on until the rain eases."
   steady          | false           | "Nothing to change. Give the plant time to answer."
@@ -40,7 +42,7 @@ pub table remedy(advice: Advice) -> (Control, Turn)? {
   :stop_discarding                                  => (:discard, :down)
   :regrow_pumping                                   => (:return_pump, :up)
   :regrow_air                                       => (:air, :up)
-  :growing_back                                     => none
+  :growing_back or :wait_for_oxygen                 => none
 }
 
 // Whether what this advice says of the weather and the holidays agrees with the forecast.
@@ -55,7 +57,7 @@ spec fn agrees_with_forecast(advice: Advice, seed: town.Seed, now: calendar.Time
     :rush_pumping | :rush_air => town.day_kind(now) is :homecoming
     :washed_out | :stop_discarding | :regrow_pumping | :regrow_air | :growing_back => true
     :choking | :feasting | :sludge_piling => true
-    :too_few | :too_many | :spare_air | :steady => true
+    :too_few | :too_many | :spare_air | :wait_for_oxygen | :steady => true
   }
 }
 
@@ -150,10 +152,11 @@ pub fn advise(practice: Practice) -> Advice {
   // It never asks for less air until the plant has run 15 minutes with no more than is set now.
   spec minutes = practice.now - 6 * 60
   spec has_oxygen_answered = every minute in minutes - 15..minutes {
-    practice.settings.air_at(minute) <= practice.controls.air
+    settings_log.air_at(practice.settings.all(), minute) <= practice.controls.air
   }
 
   claim if remedy(result) is some((:air, :down)) { has_oxygen_answered }
+  claim if result is :wait_for_oxygen { not has_oxygen_answered }
 
   plant = practice.plant
   set = practice.controls
@@ -181,7 +184,13 @@ pub fn advise(practice: Practice) -> Advice {
   if has_air_left and is_overfed and plant.aeration.oxygen < high_oxygen { return :feasting }
   if discard_advice(practice) is some(advice) { return advice }
   if not is_overfed {
-    if plant.aeration.oxygen > high_oxygen and set.air > least_air { return :spare_air }
+    if plant.aeration.oxygen > high_oxygen and set.air > least_air {
+      return if practice.settings.recently_had_more_air(set.air) {
+        :wait_for_oxygen
+      } else {
+        :spare_air
+      }
+    }
 
     is_calm = not is_raining and not is_stormy and not is_rush
     if is_calm and settled_percent < 20 and set.return_pump > dry_return_notch {

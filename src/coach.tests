@@ -362,3 +362,19 @@ test "a trainee who pauses every hour to do all that the coach asks meets the pe
   expect (evening.kilowatt_hours(), evening.ledger.overflowed) == (321, 17_687)
   expect practice.reports.size == 21 and practice.breaches() == 0
 }
+
+test "turning the air back down waits for the oxygen only if the plant ran with more" {
+  (minutes, advice) = each((0, Advice.spare_air), (1, Advice.wait_for_oxygen))
+  var practice = Practice.new(1)
+  practice.turn(:air, :up)
+  practice.run(minutes)
+  practice.turn(:air, :down)
+  expect advise(practice) == advice
+}
+
+test "the coach doesn't wait to ask for more air" {
+  var practice = Practice.new(1)
+  practice.turn_fully(:air, :down)
+  practice.run(14)
+  expect advise(practice) is :choking
+}

@@ -1383,3 +1383,16 @@ test "once I've turned the air down, the coach gives the oxygen 15 minutes to an
   desk.wait_beats(1)
   expect desk.shows(["Mon 06:15", oxygen_to_spare])
 }
+
+test "after going back, the coach counts the air of the minutes that were kept, and no later ones" {
+  (minutes_early, advice) = each((14, give_it_time), (15, oxygen_to_spare))
+  var desk = Desk.new()
+  desk.press("A".repeat(10) + "DD")
+  desk.state.run(8 * hour - minutes_early)
+  desk.press("a")
+  desk.run_until(1, 21)
+  desk.press("A")
+  desk.run_until(1, 22)
+  desk.go_back_to("Day 1 Mon evening")
+  expect desk.shows(["Mon 14:00", "95 %", advice])
+}
