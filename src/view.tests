@@ -756,8 +756,7 @@ test "the plant waits while b asks, and Esc or n leaves everything as it was" {
   desk.wait_beats(3)
   expect desk.shows(["Go back?", "y go back"])
 
-  desk.session.send_event(each(:key(:escape, :plain), :key(:char('n'), :plain)))
-  desk.press("")
+  desk.press_event(each(:key(:escape, :plain), :key(:char('n'), :plain)))
   expect desk.state == state and desk.screen == screen
 }
 
@@ -1395,4 +1394,73 @@ test "after going back, the coach counts the air of the minutes that were kept, 
   desk.run_until(1, 22)
   desk.go_back_to("Day 1 Mon evening")
   expect desk.shows(["Mon 14:00", "95 %", advice])
+}
+
+fn Desk.press_event(edit self, event: tui.Event) {
+  @session.send_event(event)
+  @press("")
+}
+
+fn Desk.is_asked_to_quit(self) -> Bool {
+  not @session.has_quit() and @shows(["Quit?", "Nothing is saved", "y quit"])
+}
+
+test "with a finished shift, q asks on any page, the plant waits, and Esc or n changes nothing" {
+  var desk = Desk.new()
+  desk.press(each("", " "))
+  desk.run_until(1, 14)
+  desk.open(each(app.Page.all))
+  (state, screen) = (copy desk.state, copy desk.screen)
+  desk.press(each("q", "qq"))
+  desk.wait_beats(3)
+  expect desk.is_asked_to_quit()
+
+  desk.press_event(each(:key(:escape, :plain), :key(:char('n'), :plain)))
+  expect desk.state == state and desk.screen == screen and not desk.session.has_quit()
+}
+
+test "the question takes the place of any open dialog, and y quits" {
+  (key, title) = each(("?", "Your job"), ("n", "Start again?"), ("b", "Go back?"))
+  var desk = Desk.new()
+  desk.run_until(1, 22)
+  desk.open(:reports)
+  desk.press(key)
+  expect desk.shows([title])
+
+  desk.press("q")
+  expect desk.is_asked_to_quit() and not desk.shows([title])
+
+  desk.press("n{up}")
+  expect desk.state.dialog is none and desk.shows(["╭ Day 1 Mon morning ─"])
+
+  desk.press("{key}qy")
+  expect desk.session.has_quit() and desk.state.practice.reports.size == 2
+}
+
+test "with just a last try, q asks, unless the window is too small" {
+  var desk = Desk.new()
+  desk.run_until(1, 14)
+  desk.go_back_to("Day 1 Mon morning")
+  desk.press("q")
+  expect desk.state.practice.reports.is_empty() and desk.is_asked_to_quit()
+
+  desk.press("n")
+  expect not desk.shows(["Quit?"]) and not desk.shows(["Start again?"])
+
+  desk.press(each("", "q", "?"))
+  desk.resize((60, 20))
+  desk.press("q")
+  expect desk.session.has_quit()
+}
+
+test "with nothing to lose, q quits at once" {
+  var desk = Desk.new()
+  if each(false, true) {
+    desk = Desk.comparing_at_ten()
+    desk.press("ny")
+  }
+
+  desk.state.run(each(0, 8 * hour - 1))
+  desk.press(each("q", "\tq", "\t\tq", "?q", "nq"))
+  expect desk.session.has_quit()
 }
