@@ -1464,3 +1464,36 @@ test "with nothing to lose, q quits at once" {
   desk.press(each("q", "\tq", "\t\tq", "?q", "nq"))
   expect desk.session.has_quit()
 }
+
+test "whatever came before, no single key loses a finished shift or a last try, but y when asked" (
+  choices: Choices,
+) {
+  var desk = Desk.new()
+  desk.run_until(1, 14)
+  if each(false, true) { desk.go_back_to("Day 1 Mon morning") }
+  for (choice, minutes) in choices {
+    desk.send_any_but_quit(choice)
+    desk.press("")
+    desk.state.run(minutes)
+  }
+
+  // Starting again leaves nothing to lose, until another shift ends.
+  if desk.state.practice.reports.is_empty() and desk.state.last_try is none {
+    desk.run_until(1, 14)
+  }
+
+  // The key may arrive before the window has been drawn at its new size.
+  desk.press("")
+  (events, is_asking) = (desk.session.active_events(), desk.shows(["escape carry on"]))
+  desk.resize(each((80, 24), (60, 20)))
+  for event in events {
+    if is_asking and event == :key(:char('y'), :plain) { continue }
+
+    var slipped = copy desk
+    slipped.session.resize((80, 24))
+    slipped.press_event(event)
+    expect not slipped.session.has_quit()
+    expect slipped.state.practice.reports == desk.state.practice.reports
+    expect slipped.state.last_try == desk.state.last_try
+  }
+}
