@@ -22,6 +22,8 @@ It needs a UTF-8 terminal of at least 80 by 24, and opens with a briefing.
 | Space, + and - | Pause, and change the speed |
 | n, ? and q | Start again, show the briefing, and quit |
 
+Nothing is saved, so `q` asks first if you have a finished shift or a last try. Ctrl-C never asks.
+
 Each 8-hour shift gets a report of its water clarity, waste, power and microbes lost over the rim.
 It meets the permit if all its water, mixed together, has at least 60 cm of clarity and at most
 25 mg/L of waste. So a short spill over the rim can fail a shift whose gauge was mostly clear. A coach
@@ -135,6 +137,8 @@ sinking speeds and the town's usual sewage from the code, so tests check those a
   generated keys, waits and changes of the window's size, with a last try and without one.
 - That `t` calls the tanker on just the tanks' page and the trends page, with no dialog open, and that
   the words about it are right and fit in 80 by 24.
+- That no single key loses a finished shift or a last try, but for Ctrl-C, a `y` that answers a question, and
+  `q` in a window that's too small.
 - That speeds, pauses and pages don't change the result.
 - That both tries, with their trends and the compared shifts, match a model that never goes back, on
   generated turns, calls for the tanker, waits and goings back.

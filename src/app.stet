@@ -16,7 +16,7 @@ pub table Speed | minutes_a_beat: Size | title: Str {
 }
 
 pub type Page = plant | trends | reports
-pub type Dialog = briefing | restart | go_back(shift: Size)
+pub type Dialog = briefing | restart | go_back(shift: Size) | quit
 
 // The farthest zoom fits a fortnight on the smallest screen.
 pub table Zoom | minutes_a_column: Int | minutes_a_tick: Int {
@@ -77,6 +77,10 @@ pub fn App.go_back(edit self, shift: Size) {
   @dialog = none
   @is_paused = true
   @earlier_report = none
+}
+
+pub fn App.has_work_to_lose(self) -> Bool {
+  not @practice.reports.is_empty() or @last_try is not none
 }
 
 pub fn App.is_running(self) -> Bool { not @is_paused and @dialog is none }

@@ -1,4 +1,5 @@
-// The briefing, and the questions before starting again or going back. The plant waits for each.
+// The briefing, and the questions before starting again, going back or quitting. The plant waits
+// for each.
 import extra/term_ui as ui
 import extra/tui { Run }
 import ./app { App }
@@ -10,6 +11,14 @@ pub fn show(edit state: App) {
   if state.dialog is :briefing { briefing(edit state) }
   if state.dialog is :restart { restart(edit state) }
   if state.dialog is :go_back(shift) { go_back(edit state, shift) }
+  if state.dialog is :quit { quit(edit state) }
+}
+
+// An open dialog takes all the keys, so it has to listen for this one itself.
+pub fn quit_key(edit state: App) {
+  if ui.is_pressed(:char('q')) {
+    if state.has_work_to_lose() { state.dialog = :quit } else { ui.quit() }
+  }
 }
 
 fn briefing(edit state: App) {
@@ -45,7 +54,7 @@ fn briefing(edit state: App) {
       state.dialog = none
     }
 
-    if ui.is_pressed(:char('q')) { ui.quit() }
+    quit_key(edit state)
   })
 }
 
@@ -74,8 +83,16 @@ fn go_back(edit state: App, shift: Size) {
   })
 }
 
+fn quit(edit state: App) {
+  ui.dialog("quit", "Quit?", width: :fixed(52), gap: 1, () => {
+    ui.text("Nothing is saved, so this practice will be lost.")
+    if ui.is_pressed(:char('y'), help: "quit") { ui.quit() }
+    other_answers(edit state)
+  })
+}
+
 fn other_answers(edit state: App) {
   if ui.is_pressed(:escape, help: "carry on") or ui.is_pressed(:char('n')) { state.dialog = none }
-  if ui.is_pressed(:char('q')) { ui.quit() }
+  quit_key(edit state)
   ui.key_help()
 }

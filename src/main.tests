@@ -23,7 +23,7 @@ test "q quits, and the terminal is put back" {
 test "the finished shifts are summed up at the end" {
   run_as_written()
   Stdin.after(1s, "\r++")
-  Stdin.after(3550ms, "q")
+  Stdin.after(3550ms, "?qy")
   expect main() == 0
   expect Stdout.out.ends_with("1/1 shifts met the permit, 1 within budget · 240 kWh · 10 kg lost\n")
 }
@@ -36,7 +36,7 @@ fn parting_words() -> Text {
 test "after going back to the first shift, quitting says only that" {
   run_as_written()
   Stdin.after(1s, "\r++")
-  Stdin.after(3550ms, "\t\tbyq")
+  Stdin.after(3550ms, "\t\tbyqy")
   expect main() == 0 and parting_words() == "Went back 1 time.\n"
 }
 
@@ -44,7 +44,7 @@ test "starting again forgets the times that I went back" {
   run_as_written()
   Stdin.after(1s, "\r++")
   Stdin.after(3550ms, "\t\tbyny++")
-  Stdin.after(6s, "q")
+  Stdin.after(6s, "qy")
   expect main() == 0
   expect parting_words() == "1/1 shifts met the permit, 1 within budget · 240 kWh · 10 kg lost\n"
 }
@@ -66,7 +66,7 @@ test "after three tries at a storm, quitting sums up the last and counts the tim
     at += 1s * (hours + 1)
   }
 
-  Stdin.after(at, "q")
+  Stdin.after(at, "qy")
   expect main() == 0
   expect parting_words()
     == "8/9 shifts met the permit, 5 within budget · 2,197 kWh · 447 kg lost\nWent back 2 times.\n"
@@ -83,7 +83,7 @@ test "after going round the pages with the differences chosen, quitting prints j
   }
 
   Stdin.after(at, "\t")
-  Stdin.after(at + 1s, "q")
+  Stdin.after(at + 1s, "qy")
   expect main() == 0 and Log.lines.is_empty()
   expect Stdout.out.contains("1 compared shift") and not Stdout.out.contains("A bug")
   expect parting_words()
@@ -108,6 +108,22 @@ test "Ctrl-C isn't a success" {
   run_as_written()
   Stdin.after(1s, "\x03")
   expect main() == 130
+}
+
+test "Ctrl-C and a signal don't ask, or wait for an answer to the question" {
+  run_as_written()
+  Stdin.after(1s, "\r++")
+  Stdin.after(3550ms, each(" ", "q"))
+  if each(true, false) {
+    Stdin.after(4s, "\x03")
+    expect main() == 130
+  } else {
+    Signals.after(4s, :term)
+    _ = main()
+    expect Signals.exit_signal == :term
+  }
+
+  expect parting_words() == "1/1 shifts met the permit, 1 within budget · 240 kWh · 10 kg lost\n"
 }
 
 test "the terminal is put back after SIGTERM" {

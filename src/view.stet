@@ -25,12 +25,11 @@ pub fn show(edit state: App) {
       ui.text(
         "The plant needs {min_columns} columns and {min_rows} rows. Enlarge the window, or press q."
       )
+      if ui.is_pressed(:char('q')) { ui.quit() }
     } else {
       full_screen(edit state)
     }
   })
-
-  if ui.is_pressed(:char('q')) { ui.quit() }
 }
 
 fn full_screen(edit state: App) {
@@ -39,6 +38,7 @@ fn full_screen(edit state: App) {
   if ui.is_pressed(:tab) { state.next_page() }
   if ui.is_pressed(:char('?')) { state.dialog = :briefing }
   if ui.is_pressed(:char('n')) { state.dialog = :restart }
+  dialogs.quit_key(edit state)
 
   header(state)
   forecast(state.practice)

@@ -639,6 +639,11 @@ test "any keys, at any time, leave a whole screen that q quits" (choices: Choice
   }
 
   desk.press("q")
+  if desk.state.practice.reports.size > 0 or desk.state.last_try is not none {
+    expect desk.is_asked_to_quit()
+    desk.press("y")
+  }
+
   expect desk.session.has_quit()
 }
 
@@ -1451,6 +1456,15 @@ test "with just a last try, q asks, unless the window is too small" {
   desk.resize((60, 20))
   desk.press("q")
   expect desk.session.has_quit()
+}
+
+test "q quits at once in just the windows that are too small, down to none at all" {
+  (columns, rows) = (each(0, 1, 79, 80), each(0, 1, 23, 24))
+  var desk = Desk.new()
+  desk.run_until(1, 14)
+  desk.session.resize((columns, rows))
+  desk.press("q")
+  expect desk.session.has_quit() == (columns < 80 or rows < 24)
 }
 
 test "with nothing to lose, q quits at once" {
