@@ -1511,3 +1511,31 @@ test "whatever came before, no single key loses a finished shift or a last try, 
     expect slipped.state.last_try == desk.state.last_try
   }
 }
+
+test "the trends page shows the tanker ready, called and gone, with readings or differences" {
+  var desk = Desk.new()
+  desk.press(" -\t")
+  expect desk.shows(["Showing readings", "t tanker", "Tanker ready"])
+
+  desk.press("t")
+  expect desk.shows(["Tanker called"])
+
+  desk.press(" ")
+  desk.wait_beats(1)
+  expect desk.shows(["Mon 06:01", "Tanker gone", "Microbes  4,833 kg"])
+
+  desk.run_until(1, 14)
+  expect desk.shows(["Tanker ready"])
+
+  desk.go_back_to("Day 1 Mon morning")
+  desk.press("\tct")
+  expect desk.shows([
+    "Showing differences: this try less the last try",
+    "t tanker",
+    "Tanker called",
+  ])
+}
+
+test "the briefing gives t, and what the tanker takes" {
+  expect Desk.at_briefing().shows(["│ t  ", "tanker", "takes 200 kg, once a shift."])
+}
