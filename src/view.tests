@@ -254,7 +254,9 @@ test "speeds, pauses, pages and help leave the plant as if it had run minute by 
     }
 
     expect desk.state.practice == plain
-    if page == 0 { expect desk.shows(["Tanker {plain.tanker().name}"]) }
+    if page != 2 {
+      expect desk.shows(["t tanker", "Tanker {plain.tanker().name}"])
+    }
   }
 }
 
@@ -1538,4 +1540,20 @@ test "the trends page shows the tanker ready, called and gone, with readings or 
 
 test "the briefing gives t, and what the tanker takes" {
   expect Desk.at_briefing().shows(["│ t  ", "tanker", "takes 200 kg, once a shift."])
+}
+
+test "wherever t calls the tanker, in a window of any size, the screen gives the key and its effect" (
+  columns: ExtraColumns,
+  rows: ExtraRows,
+) {
+  var desk = Desk.each_way_of_comparing()
+  desk.resize((min_columns + each(0, columns), min_rows + rows))
+  desk.open(each(app.Page.all))
+  before = copy desk
+  desk.press("t")
+  if desk.state == before.state { return }
+
+  expect before.shows(["t tanker", "Tanker ready"]) and desk.shows(["t tanker", "Tanker called"])
+  desk.run_until(1, 12)
+  expect desk.shows(["t tanker", "Tanker gone", page_keys(desk.state.page), "q quit"])
 }
