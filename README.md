@@ -136,7 +136,7 @@ sinking speeds and the town's usual sewage from the code, so tests check those a
 - That Tab goes round the pages and draws each one whole, and that no message about a bug comes up, after
   generated keys, waits and changes of the window's size, with a last try and without one.
 - That `t` calls the tanker on just the tanks' page and the trends page, with no dialog open, and that
-  the words about it are right and fit in 80 by 24.
+  both pages show the key and whether it's ready, called or gone. That the words about it fit in 80 by 24.
 - That no single key loses a finished shift or a last try, but for Ctrl-C, a `y` that answers a question, and
   `q` in a window that's too small.
 - That speeds, pauses and pages don't change the result.

@@ -5,6 +5,7 @@ import extra/tui { Run }
 import ./app { App }
 import ./logbook
 import ./report
+import ./settling
 import ./styles
 
 pub fn show(edit state: App) {
@@ -23,18 +24,12 @@ pub fn quit_key(edit state: App) {
 
 fn briefing(edit state: App) {
   ui.dialog("briefing", "Your job", width: :fixed(80), gap: 1, () => {
-    ui.text(
-      "Microbes eat the town's waste (*) in the bubbling tank, then sink in the settling tank to be "
-        + "pumped back. The more crowded a layer is, the slower it sinks. Where the rising water "
-        + "outruns it (↑), it heads for the rim."
-    )
-
     ui.column(() => {
-      topic("a A  Air", "Answers in minutes. Keep oxygen at about 2 mg/L.")
-      topic("r R  Return", "Answers in hours. Raise it about an hour before the rain.")
-      topic("", "Running it fast for days builds up sludge a storm can spill.")
-      topic("d D  Discard", "Answers in days. Too few microbes let waste through,")
-      topic("", "and too many won't settle. Plan by the forecast.")
+      ui.text(
+        "Microbes eat the town's waste (*) in the bubbling tank, then sink in the settling tank to "
+          + "be pumped back. The more crowded a layer is, the slower it sinks. Where the rising "
+          + "water outruns it (↑), it heads for the rim."
+      )
       ui.text(
         "Each 8-hour shift's water, mixed together, needs at least {report.permit_clarity} cm of "
           + "clarity and at most {report.permit_waste} mg/L of waste. Keep within the power budget."
@@ -42,6 +37,15 @@ fn briefing(edit state: App) {
     })
 
     ui.column(() => {
+      topic("a A  Air", "Answers in minutes. Keep oxygen at about 2 mg/L.")
+      topic("r R  Return", "Answers in hours. Raise it about an hour before the rain.")
+      topic("", "Running it fast for days builds up sludge a storm can spill.")
+      topic("d D  Discard", "Answers in days. Too few microbes let waste through,")
+      topic("", "and too many won't settle. Plan by the forecast.")
+      topic(
+        "t    Tanker",
+        "The sludge tanker takes {settling.tanker_grams / 1000} kg, once a shift.",
+      )
       topic("Arrows", "Choose and set a control. Or type a to lower, A to raise.")
       topic("Tab", "See the tanks, the trends or the shift reports.")
       topic("b c", "Go back to a shift (reports), or compare two tries (trends).")

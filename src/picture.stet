@@ -3,7 +3,7 @@
 import extra/tui { Frame, Style }
 import ./gauges { Reading }
 import ./paint { Rgb }
-import ./practice { Practice, Tanker }
+import ./practice { Practice }
 import ./settling { feed_layer, layer_count }
 import ./styles
 import ./town
@@ -136,19 +136,18 @@ fn draw_aeration(edit frame: Frame, scene: Scene) {
   }
 }
 
-table tanker_style(tanker: Tanker) -> Style {
-  :ready  => styles.plain
-  :called => styles.notice
-  :gone   => styles.faint
-}
-
 fn draw_settling(edit frame: Frame, scene: Scene) {
   rise = F64(scene.run.flows().rising_speed()) / 1000.0
   draw_walls(edit frame, scene, scene.settling, "Settling", "water rises {rise.to_fixed(1)} m/h")
   for row in surface..scene.floor { draw_layer(edit frame, scene, row) }
 
   tanker = scene.run.tanker()
-  frame.put(scene.settling.left + 1, surface - 1, " Tanker {tanker.name} ", tanker_style(tanker))
+  frame.put(
+    scene.settling.left + 1,
+    surface - 1,
+    " Tanker {tanker.name} ",
+    styles.of_tanker(tanker),
+  )
 }
 
 fn draw_layer(edit frame: Frame, scene: Scene, row: Int) {

@@ -25,7 +25,7 @@ const packed_crowding = 14_000
 const hindrance_power = 5
 const speck_speed = 300
 
-const tanker_grams = 200_000
+pub const tanker_grams = 200_000
 
 pub type Layer = Int where 0 <= it < layer_count
 

@@ -1,5 +1,6 @@
 // The text styles that the pages share.
 import extra/tui { Style }
+import ./practice { Tanker }
 import ./report { Verdict }
 
 pub const plain = Style {}
@@ -14,4 +15,10 @@ pub table of_verdict(verdict: Verdict) -> Style {
   :good             => Style { color: :green }
   :costly           => notice
   :dirty or :cloudy => alarm
+}
+
+pub table of_tanker(tanker: Tanker) -> Style {
+  :ready  => plain
+  :called => notice
+  :gone   => faint
 }

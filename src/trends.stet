@@ -11,6 +11,7 @@ import ./app { App }
 import ./calendar { day }
 import ./gauges { Gauge, Reading }
 import ./history { Column }
+import ./practice { Tanker }
 import ./styles
 
 // A gauge has its scale below its figure, and its differences need a row on each side of zero.
@@ -137,6 +138,7 @@ pub fn draw(edit frame: Frame, state: App) {
   axis_row = Gauge.all.size * rows
   draw_axis(edit frame, axis_row, past.columns(:sewage, minutes, width), state.zoom)
   draw_caption(edit frame, axis_row, state.shows_differences)
+  draw_tanker(edit frame, axis_row, rows, state.practice.tanker())
 }
 
 // If the axis is on the last row, the charts have at least three rows, so one is free above its
@@ -148,6 +150,19 @@ fn draw_caption(edit frame: Frame, axis_row: Size, shows_differences: Bool) {
   if shows_differences and has_own_row {
     frame.append(": this try less the last try", styles.plain)
   }
+}
+
+// It shares the caption's row. If there's no such row, it goes in the free rows below the scales of
+// Settled and Discard.
+fn draw_tanker(edit frame: Frame, axis_row: Size, rows: Rows, tanker: Tanker) {
+  (status_at, key_at) = if axis_row + 1 < frame.rows {
+    ((frame.columns - 23, axis_row + 1), (frame.columns - 8, axis_row + 1))
+  } else {
+    ((2, Int(Gauge.settled) * rows + 2), (2, Int(Gauge.discard) * rows + 2))
+  }
+
+  frame.put(status_at.0, status_at.1, "Tanker {tanker.name}", styles.of_tanker(tanker))
+  frame.put(key_at.0, key_at.1, "t tanker", styles.faint)
 }
 
 fn scale(gauge: Gauge) -> Text {

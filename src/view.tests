@@ -978,6 +978,8 @@ test "at any height, the zero line is in the middle and the page says what it sh
   desk.press("dd")
   desk.run_until(1, 8)
   expect desk.shows(["Showing differences", "15 min a column"]) and desk.screen.count(" to +") == 9
+  expect desk.shows(["t tanker", "Tanker ready"])
+  expect Gauge.all.all(gauge => desk.shows([" {gauge.title} "]))
 
   rows = (19 + extra) / 9
   for at, row in desk.chart(:discard, rows) {
