@@ -1559,3 +1559,46 @@ test "wherever t calls the tanker, in a window of any size, the screen gives the
   desk.run_until(1, 12)
   expect desk.shows(["t tanker", "Tanker gone", page_keys(desk.state.page), "q quit"])
 }
+
+// The label below a gauge's figure on the trends page.
+fn Desk.scale(self, gauge: Gauge, rows: Int = 2) -> Text {
+  @screen.lines()[3 + Int(gauge) * rows].words().list().first_items(3).join(" ")
+}
+
+// The height of each bar in a chart of readings, in eighths of a row.
+fn Desk.bar_heights(self, gauge: Gauge, rows: Int = 2) -> List<Int> {
+  (cells, bars) = (@chart(gauge, rows).map(row => row.char_list()), " ▁▂▃▄▅▆▇█".char_list())
+  heights = List.filled_by(cells[rows - 1].size, at => {
+    cells.sum(row => bars.find(row.get(at) else ' ') else panic("a chart has only bars"))
+  })
+
+  heights.filter(height => height > 0)
+}
+
+test "the scales move out to show a plant that was washed out, and is growing back" {
+  var desk = Desk.draining_until(4)
+  desk.press("d".repeat(20) + "R".repeat(12))
+  desk.run_until(15, 0)
+
+  // The small chart keeps its usual scale, which begins at 3,000 kg.
+  expect desk.shows(["Microbes  2,431 kg  {"▁".repeat(18)}"])
+
+  desk.press("\t")
+  expect [Gauge.microbes, :waste_out, :oxygen].map(gauge => desk.scale(gauge))
+    == ["2,132 to 6,500", "0 to 44", "0 to 7"]
+
+  desk.press("zz")
+  expect desk.shows(["6 h a column"])
+  expect [Gauge.microbes, :waste_out, :oxygen, :settled, :air].map(gauge => desk.scale(gauge))
+    == ["24 to 6,500", "0 to 208", "0 to 9", "0 to 3,109", "0 to 100"]
+
+  regrowth = desk.bar_heights(:microbes).last_items(11 * 4)
+  expect regrowth.is_sorted() and regrowth.first() == 1 and regrowth.last() == 6
+}
+
+test "on an ordinary day, the scales stay as they are" {
+  var desk = Desk.new()
+  desk.state.run(16 * hour + 1)
+  desk.press("\t")
+  expect desk.scale(:microbes) == "3,000 to 6,500" and desk.scale(:waste_out) == "0 to 40"
+}
