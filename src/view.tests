@@ -1602,3 +1602,45 @@ test "on an ordinary day, the scales stay as they are" {
   desk.press("\t")
   expect desk.scale(:microbes) == "3,000 to 6,500" and desk.scale(:waste_out) == "0 to 40"
 }
+
+fn Desk.expect_chart_fits_scale(self, gauge: Gauge, width: Size, rows: Int) {
+  [low, high] = @scale(gauge, rows).replace(",", "").words().filter_map(word => word.to_float())
+    else panic("a scale has two ends")
+  columns = @state.practice.history.columns(gauge, @state.zoom.minutes_a_column, width)
+  expect columns.all(column => low <= column.value <= high)
+
+  // An end never moves in, and moves out no farther than it has to.
+  expect low == gauge.low or (low < gauge.low and columns.any(column => column.value < low + 1.0))
+  expect high == gauge.high
+    or (high > gauge.high and columns.any(column => column.value > high - 1.0))
+
+  heights = @bar_heights(gauge, rows)
+  expect heights.size == columns.size
+  for at, column in columns {
+    exact = (column.value - low) / (high - low) * F64(rows * 8)
+    expect F64(heights[at]) == max(exact.round(), 1.0)
+  }
+}
+
+type Upsets = List<(Control, controls.Turn, Quarters)> where it.size <= 8
+
+test "after any upset, at any size and zoom, every column is drawn within the scale beside it" (
+  seed: town.Seed,
+  upsets: Upsets,
+  columns: ExtraColumns,
+  rows: ExtraRows,
+) {
+  var desk = Desk.new((min_columns + columns, min_rows + rows))
+  desk.state.practice = Practice.new(seed)
+  for (control, turn, quarters) in upsets {
+    for _ in 0..controls.top_notch { desk.state.turn(control, turn) }
+    desk.state.run(quarters * 15)
+  }
+
+  for key in ["\t", "z", "z"] {
+    desk.press(key)
+    for gauge in Gauge.all {
+      desk.expect_chart_fits_scale(gauge, 58 + columns, (19 + rows) / 9)
+    }
+  }
+}
