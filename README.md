@@ -31,7 +31,8 @@ suggests what to do next. The coach is safe more than thrifty, so try to beat it
 If you wash out nearly all the microbes, it teaches you to grow them back, as long as 3 kg are left.
 
 For a first lesson, press `a` five times, then Tab, and watch how long the oxygen, the waste and the
-clarity each take to notice.
+clarity each take to notice. On that page, a chart's scale moves out for as long as an upset is in view,
+so read its label before you compare bars.
 
 When rain is near and the settling tank is full, press `t` for the tanker. There's one a shift, and a call
 can't be cancelled. At the end of the next minute it takes 200 kg of floc from the bottom of that tank, or
@@ -124,6 +125,11 @@ a zero line and less below it. That takes the daily rhythm away, and leaves what
   from there to just under 100 kg.
 - In a recovery it asks only for less discard, more return or more air. It doesn't stop asking while
   the discard pump is on, or the return pump or the air is off. That its advice works is only tested.
+
+**The trends**
+- The scale that's worked out for a chart of readings takes in all of its columns, and all of the gauge's
+  usual scale. That it moves no farther than it must, and that the label and the bars follow it, is only
+  tested. So are the scales of the differences.
 
 The proofs say what a turn, a call or a minute does to the figures. That the plant gets just the turns and
 calls that you made is only tested, as are the words and the screen. The proofs take the tanks' sizes, the

@@ -73,7 +73,8 @@ fn gauge_line(gauge: Gauge, reading: Reading, past: History) {
     ui.label(gauge.title, width: :fixed(10))
     ui.label(reading.text(gauge), style: style, width: :fixed(10))
     ui.canvas((edit frame) => {
-      trends.draw_chart(edit frame, gauge, past.columns(gauge, calendar.hour, frame.columns), 0, 1)
+      columns = past.columns(gauge, calendar.hour, frame.columns)
+      trends.draw_chart(edit frame, gauge, trends.Scale.usual(gauge), columns, 0, 1)
     })
   })
 }

@@ -14,7 +14,7 @@ pub data Reading {
 }
 
 // Each control is followed by the gauge that answers it first. `low` and `high` are the ends of a
-// chart's scale, in the gauge's unit.
+// chart's usual scale, in the gauge's unit.
 pub table Gauge | title: Str  | unit: Str | places: Size | low: F64 | high: F64 {
   sewage        | "Sewage"    | "m³/h"    | 0            | 0.0      | 700.0
   air           | "Air"       | "%"       | 0            | 0.0      | 100.0

@@ -33,17 +33,62 @@ table bar_style(gauge: Gauge) -> Style {
   :waste_out or :clarity           => Style { color: :green }
 }
 
+// The ends of a chart of readings, in the gauge's unit.
+pub data Scale { low: F64, high: F64 }
+
+pub fn Scale.usual(gauge: Gauge) -> Scale { Scale { low: gauge.low, high: gauge.high } }
+
+spec fn Scale.takes_in(self, columns: [Column]) -> Bool {
+  every column in columns { column.value.is_nan() or @low <= column.value <= @high }
+}
+
+proof fn wider_scales_take_in(narrow: Scale, wide: Scale, columns: [Column]) {
+  require narrow.takes_in(columns), wide.low <= narrow.low, wide.high >= narrow.high
+
+  claim wide.takes_in(columns)
+}
+
+// The usual scale, with its ends moved out to whole numbers until they take in all the columns.
+fn Scale.to_fit(gauge: Gauge, columns: [Column]) -> Scale {
+  claim result.takes_in(columns)
+  claim result.low <= gauge.low and result.high >= gauge.high
+
+  var low = gauge.low, high = gauge.high
+  for at, column in columns {
+    invariant Scale { low, high }.takes_in(columns[..at])
+    invariant low <= gauge.low and high >= gauge.high
+
+    if column.value < low { low = column.value }
+    if column.value > high { high = column.value }
+  }
+
+  rounded = Scale { low: low.floor(), high: high.ceil() }
+  proof wider_scales_take_in(Scale { low, high }, rounded, columns)
+  rounded
+}
+
+fn Scale.label(self) -> Text {
+  "{@low.to_fixed(0).with_commas()} to {@high.to_fixed(0).with_commas()}"
+}
+
 // A bar's height in eighths of a row. A value that's off the scale is drawn at the nearer end, and
 // the lowest bar is a thin line, so that it can be told from no reading.
-fn eighths(gauge: Gauge, value: F64, rows: Rows) -> Int {
-  share = (value - gauge.low) / (gauge.high - gauge.low)
+fn eighths(scale: Scale, value: F64, rows: Rows) -> Int {
+  share = (value - scale.low) / (scale.high - scale.low)
   (share * F64(rows * 8)).round().to_int_clamped(1, rows * 8)
 }
 
 // Draws the columns so that the last one is at the frame's right edge.
-pub fn draw_chart(edit frame: Frame, gauge: Gauge, columns: [Column], top: Size, rows: Rows) {
+pub fn draw_chart(
+  edit frame: Frame,
+  gauge: Gauge,
+  scale: Scale,
+  columns: [Column],
+  top: Size,
+  rows: Rows,
+) {
   for at, column in columns {
-    height = eighths(gauge, column.value, rows)
+    height = eighths(scale, column.value, rows)
     style = if column.is_alarming { styles.alarm } else { bar_style(gauge) }
     for row in 0..rows {
       bar = bars[(height - row * 8).clamp(0, 8)]
@@ -130,8 +175,10 @@ pub fn draw(edit frame: Frame, state: App) {
         reading.text(gauge),
         if reading.is_alarming(gauge) { styles.alarm } else { styles.strong },
       )
-      frame.put(2, top + 1, scale(gauge), styles.faint)
-      draw_chart(edit frame, gauge, past.columns(gauge, minutes, width), top, rows)
+      columns = past.columns(gauge, minutes, width)
+      scale = Scale.to_fit(gauge, columns)
+      frame.put(2, top + 1, scale.label(), styles.faint)
+      draw_chart(edit frame, gauge, scale, columns, top, rows)
     }
   }
 
@@ -165,10 +212,6 @@ fn draw_tanker(edit frame: Frame, axis_row: Size, rows: Rows, tanker: Tanker) {
   frame.put(key_at.0, key_at.1, "t tanker", styles.faint)
 }
 
-fn scale(gauge: Gauge) -> Text {
-  "{gauge.low.to_fixed(0).with_commas()} to {gauge.high.to_fixed(0).with_commas()}"
-}
-
 fn draw_axis(edit frame: Frame, row: Int, columns: [Column], zoom: app.Zoom) {
   frame.put(2, row, "{calendar.span(zoom.minutes_a_column)} a column", styles.faint)
   for at, column in columns {
@@ -185,11 +228,21 @@ fn draw_axis(edit frame: Frame, row: Int, columns: [Column], zoom: app.Zoom) {
 }
 
 test eighths {
-  :air, 0.0, 2         => 1
-  :air, 50.0, 2        => 8
-  :air, 100.0, 2       => 16
-  :microbes, 100.0, 1  => 1
-  :waste_out, 900.0, 1 => 8
+  Scale.usual(:air), 0.0, 2         => 1
+  Scale.usual(:air), 50.0, 2        => 8
+  Scale.usual(:air), 100.0, 2       => 16
+  Scale.usual(:microbes), 100.0, 1  => 1
+  Scale.usual(:waste_out), 900.0, 1 => 8
+}
+
+test "an end moves only for a column that's past it, and is rounded outward" {
+  (lowest, highest, label) = each(
+    (3000.0, 6500.0, "3,000 to 6,500"),
+    (2999.9, 6500.1, "2,999 to 6,501"),
+    (0.0, 7000.0, "0 to 7,000"),
+  )
+  columns = [highest, lowest].map(value => Column { start: 0, value, is_alarming: false })
+  expect Scale.to_fit(:microbes, columns).label() == label
 }
 
 expect reach(:microbes, []) == 1.0
