@@ -1644,3 +1644,20 @@ test "after any upset, at any size and zoom, every column is drawn within the sc
     }
   }
 }
+
+fn Desk.axis(self) -> Text {
+  line =
+    @screen.lines().first_where(each => each.contains(" a column")) else panic("there's an axis")
+  line.trim_end()
+}
+
+test "the axis shows only a tick until there's room for its whole label" {
+  var desk = Desk.new()
+  desk.state.run(16 * hour + 1)
+  desk.press("\t")
+  expect desk.axis().ends_with("╵18:00      ╵")
+
+  desk.state.run(15)
+  desk.press("")
+  expect desk.axis().ends_with("╵18:00      ╵21:00")
+}
