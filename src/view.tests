@@ -1661,3 +1661,26 @@ test "the axis shows only a tick until there's room for its whole label" {
   desk.press("")
   expect desk.axis().ends_with("╵18:00      ╵21:00")
 }
+
+test "at any time, width and zoom, each tick has its whole label if that fits, and else none" (
+  extra: ExtraColumns,
+  quarters: Quarters,
+) {
+  var desk = Desk.new((min_columns + extra, min_rows))
+  desk.state.run(quarters * 15)
+  for key in ["\t", "z", "z"] {
+    desk.press(key)
+    zoom = desk.state.zoom
+    columns = desk.state.practice.history.columns(:air, zoom.minutes_a_column, 58 + extra)
+    var expected = List<Text>()
+    for at, column in columns {
+      if column.start % zoom.minutes_a_tick != 0 { continue }
+
+      clock = calendar.clock(column.start)
+      label = if clock == "00:00" { "╵{calendar.weekday(column.start)}" } else { "╵{clock}" }
+      expected.push(if at + label.char_count() <= columns.size { label } else { "╵" })
+    }
+
+    expect desk.axis().words().filter(word => word.starts_with("╵")).join(" ") == expected.join(" ")
+  }
+}
