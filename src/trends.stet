@@ -217,13 +217,15 @@ fn draw_axis(edit frame: Frame, row: Int, columns: [Column], zoom: app.Zoom) {
   for at, column in columns {
     if column.start % zoom.minutes_a_tick != 0 { continue }
 
-    tick = if column.start % day == 0 {
+    label = if column.start % day == 0 {
       "{calendar.weekday(column.start)}"
     } else {
       calendar.clock(column.start)
     }
 
-    frame.put(frame.columns - columns.size + at, row, "╵{tick}", styles.plain)
+    room = columns.size - at
+    frame.put(frame.columns - room, row, "╵", styles.plain)
+    if label.size < room { frame.append(label, styles.plain) }
   }
 }
 
