@@ -121,8 +121,8 @@ a zero line and less below it. That takes the daily rhythm away, and leaves what
   the rain that matters, is only tested.
 - It never asks for less air until the plant has run 15 minutes with no more air than is set now, counting
   those before the opening as 50%. It says to give the oxygen time only when one of those minutes had more.
-- It says to start again exactly when under 3 kg of microbes are left, and teaches the recovery exactly
-  from there to just under 100 kg.
+- It says to go back or start again exactly when under 3 kg of microbes are left, and teaches the recovery
+  exactly from there to just under 100 kg.
 - In a recovery it asks only for less discard, more return or more air. It doesn't stop asking while
   the discard pump is on, or the return pump or the air is off. That its advice works is only tested.
 

@@ -8,7 +8,7 @@ import ./settling
 import ./town
 
 pub table Advice  | is_urgent: Bool | text: Str {
-  washed_out      | true            | "Almost no microbes are left. Press n to start again."
+  washed_out      | true            | "Almost no microbes left. Go back (b in reports) or start again (n)."
   stop_discarding | true            | "Few microbes are left. Stop discarding, and they can grow back."
   regrow_pumping  | true            | "Few microbes are left. Pump the sludge back, so that they can eat."
   regrow_air      | true            | "Few microbes are left. Give them more air, so that they can grow."

@@ -607,9 +607,26 @@ test "all the coach's advice fits on the smallest screen" {
   expect "Coach       {each(coach.Advice.all).text}".char_count() <= min_columns
 }
 
-test "with 957 g left, the coach says to start again" {
+const go_back_or_restart = "Almost no microbes left. Go back (b in reports) or start again (n)."
+
+test "with 957 g left, the coach says to go back or start again" {
   desk = Desk.draining_until(5)
-  expect desk.state.practice.plant.mass() == 957 and desk.shows(["Press n to start again."])
+  expect desk.state.practice.plant.mass() == 957 and desk.shows([go_back_or_restart])
+}
+
+test "the tanker doesn't spare the last 172 kg, and going back as the coach says undoes that" {
+  var desk = Desk.draining_until(3)
+  desk.run_until(3, 11)
+  desk.press("d".repeat(20))
+  desk.run_until(5, 0)
+  expect desk.shows(["Microbes  172 kg"])
+
+  desk.press("t-")
+  desk.wait_beats(1)
+  expect desk.shows(["Fri 00:01", "Microbes  0 kg", go_back_or_restart])
+
+  desk.go_back_to("Day 4 Thu evening")
+  expect desk.state.practice.reports.size == 10 and not desk.shows([go_back_or_restart])
 }
 
 test "starting again asks first, and brings back the same weather" {
