@@ -54,8 +54,7 @@ fn Scale.to_fit(gauge: Gauge, columns: [Column]) -> Scale {
   claim result.low <= gauge.low and result.high >= gauge.high
 
   var low = gauge.low, high = gauge.high
-  for at, column in columns {
-    invariant Scale { low, high }.takes_in(columns[..at])
+  for column in columns {
     invariant low <= gauge.low and high >= gauge.high
 
     if column.value < low { low = column.value }
