@@ -151,6 +151,7 @@ sinking speeds and the town's usual sewage from the code, so tests check those a
 - That going back after a year takes under two seconds, even with a turn every minute.
 - That attention pays. A trainee who follows the coach, at one notch every quarter of an hour, meets
   the permit for five weeks on generated seeds, and for a year on two. A slower one can miss it.
+  One who pauses every hour to do all that it asks meets the permit for the first week of seed 1.
   `slow/every_storm.stet` coaches the plant through each of the 7,629 storms that the first 32 days
   can bring, though not through every sequence of them.
 - That neglect doesn't. A plant that's left alone breaks its permit after each of the first two
