@@ -61,7 +61,7 @@ test "at any hour, the forecast and the gauges on the screen are the plant's own
 ) {
   var desk = Desk.new()
   desk.state.practice = Practice.new(seed)
-  desk.state.practice.run(hours * hour)
+  desk.state.run(hours * hour)
   desk.press("")
 
   run = copy desk.state.practice
@@ -99,7 +99,7 @@ test "after an hour with no air, the oxygen is red on both pages, and with air i
   is_air_off = each(true, false)
   var desk = Desk.new()
   if is_air_off { desk.press("a".repeat(10)) }
-  desk.state.practice.run(hour)
+  desk.state.run(hour)
   for (key, page) in [("", "Aeration"), ("\t", "a column")] {
     desk.press(key)
     expect desk.shows(["Mon 07:00", page])
@@ -130,7 +130,7 @@ test "on both pages, just the gauges that are alarming are red, and so are their
     }
 
     // A minute later, that reading is the last bar of each chart, which has two rows.
-    desk.state.practice.run(1)
+    desk.state.run(1)
     desk.press("")
     for gauge in Gauge.all {
       last_bar = desk.runs[desk.row_of(gauge) + 1].last() else panic("a chart has a bar")
@@ -138,7 +138,7 @@ test "on both pages, just the gauges that are alarming are red, and so are their
     }
 
     desk.press("\t\t")
-    desk.state.practice.run(2 * hour - 1)
+    desk.state.run(2 * hour - 1)
   }
 
   expect seen_red == Set.of([Gauge.oxygen, :waste_out, :clarity])
@@ -262,7 +262,7 @@ test "speeds, pauses, pages and help leave the plant as if it had run minute by 
 
 test "a finished shift's result appears" {
   var desk = Desk.new()
-  desk.state.practice.run(8 * hour)
+  desk.state.run(8 * hour)
   desk.press("")
   last = desk.state.practice.reports[0]
   expect desk.shows(["This shift  just begun", "Last shift  good    clarity {last.clarity()} cm"])
@@ -303,7 +303,7 @@ test "with the air and the return pump off, the bubbles and the arrows stop" {
 
 test "in a neglected storm, sludge is seen to rise and pour over the rim" {
   var desk = Desk.new()
-  while not desk.state.practice.reading().is_alarming(:clarity) { desk.state.practice.run(1) }
+  while not desk.state.practice.reading().is_alarming(:clarity) { desk.state.run(1) }
   desk.press("")
   expect desk.shows(["storm now", "▓▓▓", "><x>"]) and desk.screen.lines()[4].contains("↑")
 }
@@ -324,7 +324,7 @@ fn Desk.settling_rows(self) -> List<Text> {
 
 test "in seed 1's storm, the arrows are in the third and fourth layers, and no other" {
   var desk = Desk.new()
-  desk.state.practice.run(55 * hour)
+  desk.state.run(55 * hour)
   desk.press("")
   expect desk.shows(["Day 3 · Wed 13:00", "water rises 2.7 m/h"])
 
@@ -344,12 +344,12 @@ test "through a storm, at any size, arrows are in just the layers above the feed
   var desk = Desk.new((min_columns + columns, min_rows + rows))
   desk.state.practice = Practice.new(seed)
   storm = town.next_storm(seed, 0)
-  desk.state.practice.run(storm.start - calendar.opening_time)
+  desk.state.run(storm.start - calendar.opening_time)
 
   // With the return pump off, the sludge rises to the rim, and stays there after the rain.
   desk.press(each("", "rrrrr"))
   while desk.state.practice.now < storm.end + 4 * hour {
-    desk.state.practice.run(hour)
+    desk.state.run(hour)
     desk.wait_beats(1)
 
     // The tank's surface is 200 m², and the feed is below its fourth layer.
@@ -376,9 +376,9 @@ test "the screen can be drawn at any size" (columns: u8, rows: u8) {
 
 test "the trends page charts a change of air, and the oxygen's answer below it" {
   var desk = Desk.new()
-  desk.state.practice.run(hour)
+  desk.state.run(hour)
   desk.press("\t" + "a".repeat(10))
-  desk.state.practice.run(hour)
+  desk.state.run(hour)
   desk.press("")
 
   // Each chart has two rows, and these are the lower ones.
@@ -394,9 +394,9 @@ test "the trends page charts a change of air, and the oxygen's answer below it" 
 test "on the smallest screen, the trends show that the air was off thirteen days ago" {
   var desk = Desk.new()
   desk.press("a".repeat(10))
-  desk.state.practice.run(calendar.day)
+  desk.state.run(calendar.day)
   desk.press("A".repeat(10))
-  desk.state.practice.run(13 * calendar.day)
+  desk.state.run(13 * calendar.day)
   desk.press("\tzz")
 
   lines = desk.screen.lines()
@@ -411,7 +411,7 @@ test "at any width and any time, some zoom charts the whole of the last fortnigh
   quarters: Quarters,
 ) {
   var desk = Desk.new((min_columns + extra, min_rows))
-  desk.state.practice.run(14 * calendar.day + quarters * 15)
+  desk.state.run(14 * calendar.day + quarters * 15)
   desk.press("\t")
 
   // The air stays at half, which fills the lower row of its chart.
@@ -430,17 +430,17 @@ test "the reports page follows the latest shift, unless an earlier one is chosen
   desk.press("\t\t")
   expect desk.shows(["The first report is filed"])
 
-  desk.state.practice.run(16 * hour)
+  desk.state.run(16 * hour)
   desk.press("")
   expect desk.shows(["╭ Day 1 Mon evening ─", "2/2 shifts met the permit, 2 within budget"])
 
   desk.press(up)
-  desk.state.practice.run(8 * hour)
+  desk.state.run(8 * hour)
   desk.press("")
   expect desk.shows(["╭ Day 1 Mon morning ─", "3/3 shifts met the permit, 2 within budget"])
 
   desk.press("{down}{down}")
-  desk.state.practice.run(8 * hour)
+  desk.state.run(8 * hour)
   desk.press("")
   expect desk.shows(["╭ Day 2 Tue morning ─"])
 
@@ -456,7 +456,7 @@ fn Desk.ledger_grams(self, name: Str) -> Int? {
 
 test "the figures on the screen are the report's own, each under its name" {
   var desk = Desk.new()
-  desk.state.practice.run(64 * hour)
+  desk.state.run(64 * hour)
   desk.press("\t\t")
 
   shift = desk.state.practice.reports[7]
@@ -471,7 +471,7 @@ test "the figures on the screen are the report's own, each under its name" {
 
 test "a breached shift's figures are the same on the dashboard, in its row and in the tally" {
   var desk = Desk.new()
-  desk.state.practice.run(64 * hour + 100)
+  desk.state.run(64 * hour + 100)
   desk.press("")
 
   reports = copy desk.state.practice.reports
@@ -559,11 +559,11 @@ test "raising the return pump at any time that the briefing allows gets through 
   (earliest, latest) = desk.times_briefed(town.next_storm(seed, 0))
   desk.press("\r")
 
-  desk.state.practice.run(each(earliest, (earliest + latest) / 2, latest) - calendar.opening_time)
+  desk.state.run(each(earliest, (earliest + latest) / 2, latest) - calendar.opening_time)
   desk.press("R".repeat(7))
   expect desk.shows(["240 m³/h"])
 
-  while desk.state.practice.reports.size < 12 { desk.state.practice.run(1) }
+  while desk.state.practice.reports.size < 12 { desk.state.run(1) }
   expect desk.state.practice.reports.all(shift => shift.verdict().meets_permit)
 }
 
@@ -571,7 +571,7 @@ test "raising the return pump at any time that the briefing allows gets through 
 fn Desk.draining_until(day_number: Int) -> Desk {
   var desk = Desk.new()
   desk.press("r".repeat(5) + "D".repeat(16))
-  desk.state.practice.run((day_number - 1) * calendar.day - calendar.opening_time)
+  desk.state.run((day_number - 1) * calendar.day - calendar.opening_time)
   desk.press("")
   expect desk.shows(["Day {day_number} · ", " 00:00", " 0 m³/h", "10.0 m³/h"])
   desk
@@ -594,7 +594,7 @@ test "the coach brings the plant back from 23 kg, and the reports are kept" {
       was_reassured = desk.shows(["growing back", "can take weeks"])
     }
 
-    desk.state.practice.run(15)
+    desk.state.run(15)
   }
 
   run = desk.state.practice
@@ -668,7 +668,7 @@ test "any keys, at any time, leave a whole screen that q quits" (choices: Choice
 
 test "a year's reports still fit on the smallest screen" {
   var desk = Desk.new()
-  desk.state.practice.run(365 * calendar.day)
+  desk.state.run(365 * calendar.day)
   desk.press("\t\t")
   expect desk.shows(["Day 365 Mon night", "/1095 shifts", "262,800 kWh"]) and not desk.shows(["…"])
 }
@@ -676,24 +676,24 @@ test "a year's reports still fit on the smallest screen" {
 test "a report gives the lowest and highest settings that the plant ran with, and no others" {
   var desk = Desk.new()
   desk.press("A")
-  desk.state.practice.run(hour)
+  desk.state.run(hour)
   desk.press("RRRrDd")
-  desk.state.practice.run(7 * hour - 1)
+  desk.state.run(7 * hour - 1)
   desk.press("rrr")
-  desk.state.practice.run(1)
+  desk.state.run(1)
   desk.press("D\t\t")
   expect desk.shows(["Settings  air 55% · return 80 to 140 m³/h · discard 2.0 m³/h"])
 
-  desk.state.practice.run(8 * hour)
+  desk.state.run(8 * hour)
   desk.press("")
   expect desk.shows(["Settings  air 55% · return 80 m³/h · discard 2.5 m³/h"])
 }
 
 test "the widest settings fit on the smallest screen" {
   var desk = Desk.new()
-  desk.state.practice.run(hour)
+  desk.state.run(hour)
   desk.press("ARD".repeat(20))
-  desk.state.practice.run(7 * hour)
+  desk.state.run(7 * hour)
   desk.press("\t\t")
   expect desk.shows(["air 50 to 100% · return 100 to 400 m³/h · discard 2.0 to 10.0 m³/h"])
 }
