@@ -1,51 +1,10 @@
 import extra/tui { Frame }
 import ./calendar { hour }
 import ./controls { Controls }
+import ./desk { Choices, Desk, ExtraColumns, ExtraRows, Quarters, down, left, right, up }
 import ./gauges { Gauge }
 import ./report
 import ./settling
-
-// A trainee at a terminal, with no real terminal or clock.
-type Desk { state: App, session: ui.Session, screen: Text = "", runs: List<List<Run>> = [] }
-
-fn Desk.at_briefing(size: (Int, Int) = (80, 24)) -> Desk {
-  var desk = Desk { state: App.new(1), session: ui.Session.new(size) }
-  desk.press("")
-  desk
-}
-
-fn Desk.new(size: (Int, Int) = (80, 24)) -> Desk {
-  var desk = Desk.at_briefing(size)
-  desk.press("\r")
-  desk
-}
-
-fn Desk.press(edit self, keys: Str) {
-  @session.send_keys(keys)
-  frame = @session.render((edit provider) => with ui.View = edit provider { show(edit @state) })
-  @screen = frame.text()
-  @runs = frame.runs()
-}
-
-fn Desk.wait_beats(edit self, beats: Int) {
-  for _ in 0..beats {
-    @session.advance(app.beat)
-    @press("")
-  }
-}
-
-fn Desk.resize(edit self, size: (Int, Int)) {
-  @session.resize(size)
-  @press("")
-}
-
-fn Desk.shows(self, parts: [Str]) -> Bool { parts.all(part => @screen.contains(part)) }
-
-const up = "\x1b[A"
-const down = "\x1b[B"
-const right = "\x1b[C"
-const left = "\x1b[D"
-const end = "\x1b[F"
 
 test "the first screen has the time, the forecast, the controls and the gauges" {
   desk = Desk.new()
@@ -59,8 +18,7 @@ test "at any hour, the forecast and the gauges on the screen are the plant's own
   seed: town.Seed,
   hours: Hour,
 ) {
-  var desk = Desk.new()
-  desk.state.practice = Practice.new(seed)
+  var desk = Desk.new(seed: seed)
   desk.state.run(hours * hour)
   desk.press("")
 
@@ -82,19 +40,6 @@ test "at any hour, the forecast and the gauges on the screen are the plant's own
 
 fn thousands(amount: Int) -> Text { (F64(amount) / 1000.0).to_fixed(0).with_commas() }
 
-fn Desk.row_of(self, gauge: Gauge) -> Int {
-  shown = gauge.title.pad_end(10) + @state.practice.reading().text(gauge)
-  @screen.lines().find_where(line => line.contains(shown)) else panic("{shown} isn't on the screen")
-}
-
-fn Desk.red_text(self, row: Int) -> Text {
-  @runs[row].filter(run => run.style.color is :red).map(run => run.text).join("")
-}
-
-fn Desk.is_red(self, gauge: Gauge) -> Bool {
-  @red_text(@row_of(gauge)).contains(@state.practice.reading().text(gauge))
-}
-
 test "after an hour with no air, the oxygen is red on both pages, and with air it isn't" {
   is_air_off = each(true, false)
   var desk = Desk.new()
@@ -112,8 +57,7 @@ test "after an hour with no air, the oxygen is red on both pages, and with air i
 test "on both pages, just the gauges that are alarming are red, and so are their charts' bars" (
   seed: town.Seed,
 ) {
-  var desk = Desk.new(), seen_red = Set<Gauge>()
-  desk.state.practice = Practice.new(seed)
+  var desk = Desk.new(seed: seed), seen_red = Set<Gauge>()
   while desk.state.practice.now < 5 * calendar.day {
     if desk.state.practice.now == 4 * calendar.day { desk.press("a".repeat(10)) }
     if desk.state.practice.now == 4 * calendar.day + 12 * hour { desk.press("A".repeat(10)) }
@@ -334,15 +278,12 @@ test "in seed 1's storm, the arrows are in the third and fourth layers, and no o
   expect rows[1].ends_with(" 207") and rows[2].ends_with(" 2,529") and rows[3].ends_with(" 2,623")
 }
 
-type ExtraRows = Int where 0 <= it <= 30
-
 test "through a storm, at any size, arrows are in just the layers above the feed that are outrun" (
   seed: town.Seed,
   columns: ExtraColumns,
   rows: ExtraRows,
 ) {
-  var desk = Desk.new((min_columns + columns, min_rows + rows))
-  desk.state.practice = Practice.new(seed)
+  var desk = Desk.new((min_columns + columns, min_rows + rows), seed)
   storm = town.next_storm(seed, 0)
   desk.state.run(storm.start - calendar.opening_time)
 
@@ -403,9 +344,6 @@ test "on the smallest screen, the trends show that the air was off thirteen days
   expect lines[4].starts_with("▸ Air") and lines[5].contains("▁▁▁")
 }
 
-type ExtraColumns = Int where 0 <= it <= 60
-type Quarters = Int where 0 <= it <= 2 * 24 * 4
-
 test "at any width and any time, some zoom charts the whole of the last fortnight" (
   extra: ExtraColumns,
   quarters: Quarters,
@@ -446,12 +384,6 @@ test "the reports page follows the latest shift, unless an earlier one is chosen
 
   desk.press("\t")
   expect desk.shows(["Aeration"])
-}
-
-// The grams on the line of the ledger that has this name.
-fn Desk.ledger_grams(self, name: Str) -> Int? {
-  rest = try @screen.cut_text(name).1
-  rest.cut_text(" kg").0.trim().replace(",", "").replace(".", "").to_int()
 }
 
 test "the figures on the screen are the report's own, each under its name" {
@@ -554,8 +486,7 @@ fn Desk.times_briefed(self, storm: town.Storm) -> (Int, Int) {
 test "raising the return pump at any time that the briefing allows gets through the first storm" (
   seed: town.Seed,
 ) {
-  var desk = Desk.at_briefing()
-  desk.state.practice = Practice.new(seed)
+  var desk = Desk.at_briefing(seed: seed)
   (earliest, latest) = desk.times_briefed(town.next_storm(seed, 0))
   desk.press("\r")
 
@@ -565,16 +496,6 @@ test "raising the return pump at any time that the briefing allows gets through 
 
   while desk.state.practice.reports.size < 12 { desk.state.run(1) }
   expect desk.state.practice.reports.all(shift => shift.verdict().meets_permit)
-}
-
-// Turns the return pump off and the discard pump to full at the opening, and waits for this day.
-fn Desk.draining_until(day_number: Int) -> Desk {
-  var desk = Desk.new()
-  desk.press("r".repeat(5) + "D".repeat(16))
-  desk.state.run((day_number - 1) * calendar.day - calendar.opening_time)
-  desk.press("")
-  expect desk.shows(["Day {day_number} · ", " 00:00", " 0 m³/h", "10.0 m³/h"])
-  desk
 }
 
 test "the coach brings the plant back from 23 kg, and the reports are kept" {
@@ -630,8 +551,7 @@ test "the tanker doesn't spare the last 172 kg, and going back as the coach says
 }
 
 test "starting again asks first, and brings back the same weather" {
-  var desk = Desk.new()
-  desk.state = App { ..App.new(7), dialog: none }
+  var desk = Desk.new(seed: 7)
   desk.press("AA")
   desk.wait_beats(5)
   desk.press("nn")
@@ -640,13 +560,6 @@ test "starting again asks first, and brings back the same weather" {
   desk.press("ny")
   expect desk.state.practice == Practice.new(7) and desk.state.is_running()
 }
-
-fn Desk.send_any_but_quit(edit self, choice: u8) {
-  events = @session.active_events().filter(event => event != :key(:char('q'), :plain))
-  @session.send_event(events[Int(choice) % events.size])
-}
-
-type Choices = List<(u8, u8)> where it.size <= 40
 
 test "any keys, at any time, leave a whole screen that q quits" (choices: Choices) {
   var desk = Desk.new()
@@ -696,43 +609,6 @@ test "the widest settings fit on the smallest screen" {
   desk.state.run(7 * hour)
   desk.press("\t\t")
   expect desk.shows(["air 50 to 100% · return 100 to 400 m³/h · discard 2.0 to 10.0 m³/h"])
-}
-
-// Runs the plant until that hour of that day.
-fn Desk.run_until(edit self, day_number: Int, hours: Int) {
-  @state.run((day_number - 1) * calendar.day + hours * hour - @state.practice.now)
-  @press("")
-}
-
-fn Desk.open(edit self, page: app.Page) {
-  while @state.page != page { @press("\t") }
-}
-
-// Chooses the shift that has this title on the reports page.
-fn Desk.choose(edit self, title: Str) {
-  @open(:reports)
-  @press(end)
-  for _ in 0..@state.practice.reports.size {
-    if @shows(["╭ {title} ─"]) { return }
-    @press(up)
-  }
-
-  panic("{title} has no report")
-}
-
-fn Desk.go_back_to(edit self, title: Str) {
-  @choose(title)
-  @press("b")
-  expect @shows(["Go back?", "the start of {title}."])
-  @press("y")
-}
-
-// The first storm was left to spill, and the trainee has gone back to its morning.
-fn Desk.back_before_storm() -> Desk {
-  var desk = Desk.new()
-  desk.run_until(4, 6)
-  desk.go_back_to("Day 3 Wed morning")
-  desk
 }
 
 test "going back pauses at the start of the chosen shift, and takes the later reports away" {
@@ -800,15 +676,6 @@ test "twenty days later, going back brings back the trends with their fortnight 
   desk.run_until(40, 6)
   desk.go_back_to("Day 20 Sat morning")
   expect desk.trends_at_every_zoom() == first_time
-}
-
-// The second try raises the return pump an hour before the rain.
-fn Desk.storm_retried() -> Desk {
-  var desk = Desk.back_before_storm()
-  desk.run_until(3, 9)
-  desk.press("R".repeat(7))
-  desk.run_until(4, 6)
-  desk
 }
 
 fn Desk.report_has_last_try(self) -> Bool { @shows(["│ Last try"]) }
@@ -1038,19 +905,6 @@ test "in a new practice, or after starting again, there's no last try and c does
   expect not desk.shows(["Last try"]) and desk.state.times_gone_back == 0
 }
 
-// The last try ended at 14:00. This one has had another notch of discard until 10:00, where it's
-// paused with the differences showing.
-fn Desk.comparing_at_ten(size: (Int, Int) = (80, 24)) -> Desk {
-  var desk = Desk.new(size)
-  desk.run_until(1, 14)
-  desk.go_back_to("Day 1 Mon morning")
-  desk.press("D")
-  desk.run_until(1, 10)
-  desk.open(:trends)
-  desk.press("c")
-  desk
-}
-
 test "three Tabs bring back the differences just as they were, at every zoom in a small window" {
   size = each((80, 24), (80, 25), (80, 26), (80, 27), (80, 28), (80, 29), (80, 30), (120, 24))
   var desk = Desk.comparing_at_ten(size)
@@ -1123,14 +977,6 @@ test "after the window has shrunk, Tab opens the differences as they are at its 
   expect desk.runs == Desk.comparing_at_ten().runs
 }
 
-// A trainee with no last try, or with one that differs and either the differences or the readings.
-fn Desk.each_way_of_comparing() -> Desk {
-  var desk = Desk.comparing_at_ten()
-  desk.press(each("ny", "", "c"))
-  desk.run_until(1, 11)
-  desk
-}
-
 test "the tanks and the trends draw on a canvas of any size, even one that no window would give" (
   columns: u8,
   rows: u8,
@@ -1153,20 +999,13 @@ type Move =
 
 type Moves = List<Move> where it.size <= 30
 
-// The screen that this state has in a window that has never shown anything else.
-fn first_screen(state: App, size: (Int, Int)) -> List<List<Run>> {
-  var desk = Desk { state, session: ui.Session.new(size) }
-  desk.press("")
-  desk.runs
-}
-
-fn Desk.expect_tab_goes_round(edit self, size: (Int, Int)) {
+fn Desk.expect_tab_goes_round(edit self) {
   before = copy @state
   for tabs in 1..=3 {
     @press("\t")
     page = [app.Page.plant, :trends, :reports][(Int(before.page) + tabs) % 3]
     expect @state == App { ..before, page } and @shows([page_keys(page)])
-    expect @runs == first_screen(@state, size)
+    expect @runs == Desk.of(@state, @size).runs
   }
 }
 
@@ -1181,7 +1020,7 @@ test "after any keys and changes of size, Tab goes round the pages and draws eac
       :resize_to_fit(columns, rows) => size = (80 + columns, 24 + rows)
       :resize(columns, rows) => size = (Int(columns), Int(rows))
       :go_round => if size.0 >= 80 and size.1 >= 24 and desk.state.dialog is none {
-        desk.expect_tab_goes_round(size)
+        desk.expect_tab_goes_round()
       }
     }
 
@@ -1422,15 +1261,6 @@ test "after going back, the coach counts the air of the minutes that were kept, 
   expect desk.shows(["Mon 14:00", "95 %", advice])
 }
 
-fn Desk.press_event(edit self, event: tui.Event) {
-  @session.send_event(event)
-  @press("")
-}
-
-fn Desk.is_asked_to_quit(self) -> Bool {
-  not @session.has_quit() and @shows(["Quit?", "Nothing is saved", "y quit"])
-}
-
 test "with a finished shift, q asks on any page, the plant waits, and Esc or n changes nothing" {
   var desk = Desk.new()
   desk.press(each("", " "))
@@ -1647,8 +1477,7 @@ test "after any upset, at any size and zoom, every column is drawn within the sc
   columns: ExtraColumns,
   rows: ExtraRows,
 ) {
-  var desk = Desk.new((min_columns + columns, min_rows + rows))
-  desk.state.practice = Practice.new(seed)
+  var desk = Desk.new((min_columns + columns, min_rows + rows), seed)
   for (control, turn, quarters) in upsets {
     for _ in 0..controls.top_notch { desk.state.turn(control, turn) }
     desk.state.run(quarters * 15)
