@@ -7,24 +7,40 @@ import ./town
 
 // Reading the page
 
-// The rows of a gauge's chart on the trends page, without their labels.
-fn Desk.chart(self, gauge: Gauge, rows: Int = 2) -> List<Text> {
-  top = 2 + Int(gauge) * rows
-  @screen.lines()[top..top + rows].map(line => {
-    line.pad_end(min_columns).char_list()[22..].map(char => "{char}").join("")
+// The layout is given here again, so that a slip in the page's own can't move the tests with it.
+const label_columns = 22
+const rows_above_charts = 2  // the header and the forecast
+const rows_below_charts = 3  // the time axis, the coach and the keys
+const chart_count = 9
+
+fn Desk.chart_width(self) -> Size { @size.0 - label_columns }
+
+fn Desk.chart_rows(self) -> Int {
+  (@size.1 - rows_above_charts - rows_below_charts) / chart_count
+}
+
+fn Desk.chart_top(self, gauge: Gauge) -> Int { rows_above_charts + Int(gauge) * @chart_rows() }
+
+// The rows of a gauge's chart, without their labels.
+fn Desk.chart(self, gauge: Gauge) -> List<Text> {
+  top = @chart_top(gauge)
+  @screen.lines()[top..top + @chart_rows()].map(line => {
+    line.pad_end(@size.0).char_list()[label_columns..].map(char => "{char}").join("")
   })
 }
 
-// The label below a gauge's figure on the trends page.
-fn Desk.scale(self, gauge: Gauge, rows: Int = 2) -> Text {
-  @screen.lines()[3 + Int(gauge) * rows].words().list().first_items(3).join(" ")
+fn Desk.title_row(self, gauge: Gauge) -> Text { @screen.lines()[@chart_top(gauge)] }
+
+// The label below a gauge's figure.
+fn Desk.scale(self, gauge: Gauge) -> Text {
+  @screen.lines()[@chart_top(gauge) + 1].words().list().first_items(3).join(" ")
 }
 
 // The height of each bar in a chart of readings, in eighths of a row.
-fn Desk.bar_heights(self, gauge: Gauge, rows: Int = 2) -> List<Int> {
-  (cells, blocks) = (@chart(gauge, rows).map(row => row.char_list()), " ▁▂▃▄▅▆▇█".char_list())
-  heights = List.filled_by(cells[rows - 1].size, at => {
-    cells.sum(row => blocks.find(row.get(at) else ' ') else panic("a chart has only bars"))
+fn Desk.bar_heights(self, gauge: Gauge) -> List<Int> {
+  (cells, blocks) = (@chart(gauge).map(row => row.char_list()), " ▁▂▃▄▅▆▇█".char_list())
+  heights = List.filled_by(@chart_width(), at => {
+    cells.sum(row => blocks.find(row[at]) else panic("a chart has only bars"))
   })
 
   heights.filter(height => height > 0)
@@ -46,13 +62,12 @@ test "the trends page charts a change of air, and the oxygen's answer below it" 
   desk.press("")
 
   // Each chart has two rows, and these are the lower ones.
-  lines = desk.screen.lines()
-  expect lines[4].starts_with("▸ Air") and lines[5].ends_with(" ████▁▁▁▁")
-  expect lines[6].starts_with("  Oxygen") and lines[7].ends_with("▁▁▁")
+  expect desk.title_row(:air).starts_with("▸ Air") and desk.chart(:air)[1].ends_with(" ████▁▁▁▁")
+  expect desk.title_row(:oxygen).starts_with("  Oxygen") and desk.chart(:oxygen)[1].ends_with("▁▁▁")
   expect desk.shows(["15 min a column", "╵06:00"])
 
   desk.press("z")
-  expect desk.shows(["1 h a column"]) and desk.screen.lines()[5].ends_with(" █▁")
+  expect desk.shows(["1 h a column"]) and desk.chart(:air)[1].ends_with(" █▁")
 }
 
 test "on the smallest screen, the trends show that the air was off thirteen days ago" {
@@ -62,9 +77,7 @@ test "on the smallest screen, the trends show that the air was off thirteen days
   desk.press("A".repeat(10))
   desk.state.run(13 * calendar.day)
   desk.press("\tzz")
-
-  lines = desk.screen.lines()
-  expect lines[4].starts_with("▸ Air") and lines[5].contains("▁▁▁")
+  expect desk.title_row(:air).starts_with("▸ Air") and desk.chart(:air)[1].contains("▁▁▁")
 }
 
 test "at any width and any time, some zoom charts the whole of the last fortnight" (
@@ -78,7 +91,7 @@ test "at any width and any time, some zoom charts the whole of the last fortnigh
   // The air stays at half, which fills the lower row of its chart.
   var longest = 0
   for _ in app.Zoom.all {
-    bars = desk.screen.lines()[5].count("█")
+    bars = desk.chart(:air)[1].count("█")
     longest = max(longest, bars * desk.state.zoom.minutes_a_column)
     desk.press("z")
   }
@@ -114,10 +127,10 @@ test "the scales move out to show a plant that was washed out, and is growing ba
   expect regrowth.is_sorted() and regrowth.first() == 1 and regrowth.last() == 6
 }
 
-fn Desk.expect_chart_fits_scale(self, gauge: Gauge, width: Size, rows: Int) {
-  [low, high] = @scale(gauge, rows).replace(",", "").words().filter_map(word => word.to_float())
+fn Desk.expect_chart_fits_scale(self, gauge: Gauge) {
+  [low, high] = @scale(gauge).replace(",", "").words().filter_map(word => word.to_float())
     else panic("a scale has two ends")
-  columns = @state.practice.history.columns(gauge, @state.zoom.minutes_a_column, width)
+  columns = @state.practice.history.columns(gauge, @state.zoom.minutes_a_column, @chart_width())
   expect columns.all(column => low <= column.value <= high)
 
   // An end never moves in, and moves out no farther than it has to.
@@ -125,10 +138,10 @@ fn Desk.expect_chart_fits_scale(self, gauge: Gauge, width: Size, rows: Int) {
   expect high == gauge.high
     or (high > gauge.high and columns.any(column => column.value > high - 1.0))
 
-  heights = @bar_heights(gauge, rows)
+  heights = @bar_heights(gauge)
   expect heights.size == columns.size
   for at, column in columns {
-    exact = (column.value - low) / (high - low) * F64(rows * 8)
+    exact = (column.value - low) / (high - low) * F64(@chart_rows() * 8)
     expect F64(heights[at]) == max(exact.round(), 1.0)
   }
 }
@@ -149,9 +162,7 @@ test "after any upset, at any size and zoom, every column is drawn within the sc
 
   for key in ["\t", "z", "z"] {
     desk.press(key)
-    for gauge in Gauge.all {
-      desk.expect_chart_fits_scale(gauge, 58 + columns, (19 + rows) / 9)
-    }
+    for gauge in Gauge.all { desk.expect_chart_fits_scale(gauge) }
   }
 }
 
@@ -177,7 +188,7 @@ test "at any time, width and zoom, each tick has its whole label if that fits, a
   for key in ["\t", "z", "z"] {
     desk.press(key)
     zoom = desk.state.zoom
-    columns = desk.state.practice.history.columns(:air, zoom.minutes_a_column, 58 + extra)
+    columns = desk.state.practice.history.columns(:air, zoom.minutes_a_column, desk.chart_width())
     var expected = List<Text>()
     for at, column in columns {
       if column.start % zoom.minutes_a_tick != 0 { continue }
@@ -229,7 +240,7 @@ test "the differences show what one more notch of discard costs" {
 
   desk.run_until(2, 6)
   expect desk.shows(["Microbes  -79 kg", "-79 to +79", "-0.5 to +0.5", "-0.1 to +0.1"])
-  for columns in [58, 24, 4] {
+  for columns in [desk.chart_width(), 24, 4] {
     expect desk.chart(:discard).map(row => row.trim()) == ["⣿".repeat(columns), "‾".repeat(columns)]
     microbes = desk.chart(:microbes)
     expect microbes[0].trim() == "_".repeat(columns)
@@ -264,13 +275,13 @@ test "at every zoom, the differences are zero before the time that I went back t
   desk.go_back_to("Day 20 Sat morning")
   desk.press("A\tc")
   desk.run_until(21, 6)
-  for (before, after) in [(0, 58), (34, 24), (52, 4)] {
+  for (before, after) in [(0, desk.chart_width()), (34, 24), (52, 4)] {
     expect desk.shows(["Air       +5 %", "-5 to +5"])
     expect desk.chart(:air).map(row => row.trim())
       == ["_".repeat(before) + "⣿".repeat(after), "‾".repeat(after)]
     for gauge in Gauge.all {
       expect desk.chart(gauge)[0].trim().starts_with("_".repeat(before))
-      expect desk.chart(gauge)[1].starts_with(" ".repeat(58 - after))
+      expect desk.chart(gauge)[1].starts_with(" ".repeat(desk.chart_width() - after))
     }
 
     desk.press("z")
@@ -299,8 +310,8 @@ test "at any height, the zero line is in the middle and the page says what it sh
   expect desk.shows(["t tanker", "Tanker ready"])
   expect Gauge.all.all(gauge => desk.shows([" {gauge.title} "]))
 
-  rows = (19 + extra) / 9
-  for at, row in desk.chart(:discard, rows) {
+  rows = desk.chart_rows()
+  for at, row in desk.chart(:discard) {
     expected = if at < rows / 2 - 1 {
       "⣿⣿⣿⣿    "
     } else if at < rows / 2 {
@@ -313,7 +324,7 @@ test "at any height, the zero line is in the middle and the page says what it sh
       ""
     }
 
-    expect row == expected.pad_start(58)
+    expect row == expected.pad_start(desk.chart_width())
   }
 
   desk.press("c")
@@ -366,7 +377,8 @@ test "past the last try's end, Tab opens the dashes and the charts of the hours 
   desk.run_until(1, 16)
   desk.press("\t")
   for gauge in Gauge.all { expect desk.shows(["{gauge.title.pad_end(10)}— "]) }
-  expect desk.chart(:discard)[0] == ("⣿".repeat(8 * 4) + " ".repeat(2 * 4)).pad_start(58)
+  expect desk.chart(:discard)[0]
+    == ("⣿".repeat(8 * 4) + " ".repeat(2 * 4)).pad_start(desk.chart_width())
 }
 
 test "after going back with the differences chosen, Tab opens them and then the reports" {
