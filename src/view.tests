@@ -1,16 +1,21 @@
+// What the pages share. The tests of one part of the screen are beside its module, and those of a
+// subject that spans several are in going_back.tests and tanker.tests.
 import extra/tui { Frame }
 import ./calendar { hour }
 import ./controls { Controls }
 import ./desk { Desk, ExtraColumns, ExtraRows, Quarters, down, left, right, up }
 import ./gauges { Gauge }
 import ./report
-import ./settling
+
+// The forecast and the gauges
 
 test "the first screen has the time, the forecast, the controls and the gauges" {
   desk = Desk.new()
   expect desk.shows(["Day 1 · Mon 06:00", "storm in", "holiday weekend in 4 d 18 h"])
   expect desk.shows(["▸ Air", "50 %", "100 m³/h", "2.0 m³/h", "30.0 kW", "4.4 mg/L", "5,033 kg"])
 }
+
+fn thousands(amount: Int) -> Text { (F64(amount) / 1000.0).to_fixed(0).with_commas() }
 
 type Hour = Int where 0 <= it <= 10 * 24
 
@@ -37,8 +42,6 @@ test "at any hour, the forecast and the gauges on the screen are the plant's own
     "Clarity   {run.reading().clarity} cm",
   ])
 }
-
-fn thousands(amount: Int) -> Text { (F64(amount) / 1000.0).to_fixed(0).with_commas() }
 
 test "after an hour with no air, the oxygen is red on both pages, and with air it isn't" {
   is_air_off = each(true, false)
@@ -87,6 +90,17 @@ test "on both pages, just the gauges that are alarming are red, and so are their
 
   expect seen_red == Set.of([Gauge.oxygen, :waste_out, :clarity])
 }
+
+test "a finished shift's result appears" {
+  var desk = Desk.new()
+  desk.state.run(8 * hour)
+  desk.press("")
+  last = desk.state.practice.reports[0]
+  expect desk.shows(["This shift  just begun", "Last shift  good    clarity {last.clarity()} cm"])
+  expect desk.shows(["240/{last.budget_kilowatt_hours()} kWh", "kg lost"])
+}
+
+// The controls and the clock
 
 test "the arrows choose a control and set it" {
   var desk = Desk.new()
@@ -204,217 +218,15 @@ test "speeds, pauses, pages and help leave the plant as if it had run minute by 
   }
 }
 
-test "a finished shift's result appears" {
-  var desk = Desk.new()
-  desk.state.run(8 * hour)
-  desk.press("")
-  last = desk.state.practice.reports[0]
-  expect desk.shows(["This shift  just begun", "Last shift  good    clarity {last.clarity()} cm"])
-  expect desk.shows(["240/{last.budget_kilowatt_hours()} kWh", "kg lost"])
-}
+// The coach's line
 
-test "the tanks move while the plant runs, and hold still while it's paused" {
-  var desk = Desk.new()
-  expect desk.shows(["Aeration 2,687 mg/L", "water rises 0.8 m/h", "5,833┃", "◂", "><°>"])
-
-  before = copy desk.screen
-  desk.wait_beats(1)
-  expect desk.screen.lines()[5] != before.lines()[5]
-
-  desk.press(" ")
-  paused = copy desk.screen
-  desk.wait_beats(5)
-  expect desk.screen == paused
-}
-
-test "with the air and the return pump off, the bubbles and the arrows stop" {
-  var desk = Desk.new()
-  expect desk.screen.lines()[4..14].any(line => line.contains("O"))
-
-  desk.press("a".repeat(10) + "r".repeat(5))
-  expect not desk.screen.lines()[4..14].any(line => line.contains("O"))
-  expect not desk.shows(["◂"])
-}
-
-test "in a neglected storm, sludge is seen to rise and pour over the rim" {
-  var desk = Desk.new()
-  while not desk.state.practice.reading().is_alarming(:clarity) { desk.state.run(1) }
-  desk.press("")
-  expect desk.shows(["storm now", "▓▓▓", "><x>"]) and desk.screen.lines()[4].contains("↑")
-}
-
-// What's between the settling tank's walls, from the surface to the floor.
-fn Desk.settling_rows(self) -> List<Text> {
-  lines = @screen.lines()
-  floor = lines.find_where(line => line.contains("┗")) else panic("the tanks have floors")
-  corners = lines[floor].char_list()
-  from = corners.find_last_where(char => char == '┗') else panic("a floor has a left end")
-  to = corners.find_last_where(char => char == '┛') else panic("a floor has a right end")
-  lines[4..floor].map(line => {
-    var inside = ""
-    for char in line.char_list()[from + 1..to] { inside.push_char(char) }
-    inside
-  })
-}
-
-test "in seed 1's storm, the arrows are in the third and fourth layers, and no other" {
-  var desk = Desk.new()
-  desk.state.run(55 * hour)
-  desk.press("")
-  expect desk.shows(["Day 3 · Wed 13:00", "water rises 2.7 m/h"])
-
-  rows = desk.settling_rows()
-  expect rows.size == 10
-    and rows.map(row => row.contains("↑")) == List.filled_by(10, at => at is 2 | 3)
-  expect rows[1].ends_with(" 207") and rows[2].ends_with(" 2,529") and rows[3].ends_with(" 2,623")
-}
-
-test "through a storm, at any size, arrows are in just the layers above the feed that are outrun" (
-  seed: town.Seed,
-  columns: ExtraColumns,
-  rows: ExtraRows,
-) {
-  var desk = Desk.new((min_columns + columns, min_rows + rows), seed)
-  storm = town.next_storm(seed, 0)
-  desk.state.run(storm.start - calendar.opening_time)
-
-  // With the return pump off, the sludge rises to the rim, and stays there after the rain.
-  desk.press(each("", "rrrrr"))
-  while desk.state.practice.now < storm.end + 4 * hour {
-    desk.state.run(hour)
-    desk.wait_beats(1)
-
-    // The tank's surface is 200 m², and the feed is below its fourth layer.
-    tank = desk.state.practice.plant.settling
-    rise = desk.state.practice.flows().over_rim / 200
-    drawn = desk.settling_rows()
-    for at, row in drawn {
-      layer = at * 10 / drawn.size
-      expect row.contains("↑") == (layer < 4 and rise > settling.sinking_speed(tank.floc[layer]))
-
-      is_labeled =
-        (at == 0 or (at - 1) * 10 / drawn.size < layer) and tank.crowding_at(layer) >= 100
-      if is_labeled {
-        expect row.ends_with(" {tank.crowding_at(layer).with_commas()}")
-      }
-    }
-  }
-}
-
-test "the screen can be drawn at any size" (columns: u8, rows: u8) {
-  desk = Desk.new((columns, rows))
-  expect desk.shows(["Settling"]) == (columns >= 80 and rows >= 24)
-}
-
-test "the coach brings the plant back from 23 kg, and the reports are kept" {
-  var desk = Desk.draining_until(4), was_reassured = false
-  earlier = copy desk.state.practice.reports
-  expect desk.shows(["Microbes  23 kg"])
-  expect coach.remedy(coach.advise(desk.state.practice))
-    is some((:discard, :down) | (:return_pump, :up))
-
-  for _ in 0..28 * 24 * 4 {
-    advice = coach.advise(desk.state.practice)
-    expect not advice.text.contains("start again")
-    if coach.remedy(advice) is some((control, turn)) {
-      desk.state.turn(control, turn)
-    } else if not was_reassured {
-      desk.press("")
-      was_reassured = desk.shows(["growing back", "can take weeks"])
-    }
-
-    desk.state.run(15)
-  }
-
-  run = desk.state.practice
-  expect was_reassured and run.plant.mass() >= 3_000_000
-  expect run.reports[earlier.size..].any(shift => shift.verdict().meets_permit)
-  expect run.reports[..earlier.size] == earlier
-}
+const oxygen_to_spare = "There's oxygen to spare"
+const give_it_time = "You've turned the air down. Give the oxygen time to answer."
+const go_back_or_restart = "Almost no microbes left. Go back (b in reports) or start again (n)."
 
 test "all the coach's advice fits on the smallest screen" {
   expect "Coach       {each(coach.Advice.all).text}".char_count() <= min_columns
 }
-
-const go_back_or_restart = "Almost no microbes left. Go back (b in reports) or start again (n)."
-
-test "with 957 g left, the coach says to go back or start again" {
-  desk = Desk.draining_until(5)
-  expect desk.state.practice.plant.mass() == 957 and desk.shows([go_back_or_restart])
-}
-
-test "the tanker doesn't spare the last 172 kg, and going back as the coach says undoes that" {
-  var desk = Desk.draining_until(3)
-  desk.run_until(3, 11)
-  desk.press("d".repeat(20))
-  desk.run_until(5, 0)
-  expect desk.shows(["Microbes  172 kg"])
-
-  desk.press("t-")
-  desk.wait_beats(1)
-  expect desk.shows(["Fri 00:01", "Microbes  0 kg", go_back_or_restart])
-
-  desk.go_back_to("Day 4 Thu evening")
-  expect desk.state.practice.reports.size == 10 and not desk.shows([go_back_or_restart])
-}
-
-test "the tanks and the trends draw on a canvas of any size, even one that no window would give" (
-  columns: u8,
-  rows: u8,
-) {
-  state = Desk.each_way_of_comparing().state
-  var tanks = Frame.new((columns, rows)), charts = Frame.new((columns, rows))
-  picture.draw(edit tanks, state.practice, state.beats)
-  trends.draw(edit charts, state)
-  if columns >= min_columns and rows >= 2 {
-    expect tanks.text().starts_with("Sewage") and charts.text().starts_with("  Sewage")
-  }
-}
-
-pub fn shows_all_keys(desk: Desk) -> Bool { desk.shows([page_keys(desk.state.page), "q quit"]) }
-
-type Move =
-  | event(u8)
-  | wait(Quarters)
-  | resize_to_fit(ExtraColumns, ExtraRows)
-  | resize(u8, u8)
-  | go_round
-
-type Moves = List<Move> where it.size <= 30
-
-fn Desk.expect_tab_goes_round(edit self) {
-  before = copy @state
-  for tabs in 1..=3 {
-    @press("\t")
-    page = [app.Page.plant, :trends, :reports][(Int(before.page) + tabs) % 3]
-    expect @state == App { ..before, page } and shows_all_keys(self)
-    expect @runs == Desk.of(@state, @size).runs
-  }
-}
-
-test "after any keys and changes of size, Tab goes round the pages and draws each one whole" (
-  moves: Moves,
-) {
-  var desk = Desk.each_way_of_comparing(), size = (80, 24)
-  for move in moves + [Move.go_round] {
-    match move {
-      :event(choice) => desk.send_any_but_quit(choice)
-      :wait(quarters) => desk.state.run(quarters * 15)
-      :resize_to_fit(columns, rows) => size = (80 + columns, 24 + rows)
-      :resize(columns, rows) => size = (Int(columns), Int(rows))
-      :go_round => if size.0 >= 80 and size.1 >= 24 and desk.state.dialog is none {
-        desk.expect_tab_goes_round()
-      }
-    }
-
-    desk.resize(size)
-    desk.wait_beats(1)
-    expect desk.shows(["q quit"]) == (size.0 >= 80 and size.1 >= 24)
-  }
-}
-
-const oxygen_to_spare = "There's oxygen to spare"
-const give_it_time = "You've turned the air down. Give the oxygen time to answer."
 
 test "once I've turned the air down, the coach gives the oxygen 15 minutes to answer" {
   var desk = Desk.new()
@@ -446,4 +258,112 @@ test "after going back, the coach counts the air of the minutes that were kept, 
   desk.run_until(1, 22)
   desk.go_back_to("Day 1 Mon evening")
   expect desk.shows(["Mon 14:00", "95 %", advice])
+}
+
+test "the coach brings the plant back from 23 kg, and the reports are kept" {
+  var desk = Desk.draining_until(4), was_reassured = false
+  earlier = copy desk.state.practice.reports
+  expect desk.shows(["Microbes  23 kg"])
+  expect coach.remedy(coach.advise(desk.state.practice))
+    is some((:discard, :down) | (:return_pump, :up))
+
+  for _ in 0..28 * 24 * 4 {
+    advice = coach.advise(desk.state.practice)
+    expect not advice.text.contains("start again")
+    if coach.remedy(advice) is some((control, turn)) {
+      desk.state.turn(control, turn)
+    } else if not was_reassured {
+      desk.press("")
+      was_reassured = desk.shows(["growing back", "can take weeks"])
+    }
+
+    desk.state.run(15)
+  }
+
+  run = desk.state.practice
+  expect was_reassured and run.plant.mass() >= 3_000_000
+  expect run.reports[earlier.size..].any(shift => shift.verdict().meets_permit)
+  expect run.reports[..earlier.size] == earlier
+}
+
+test "with 957 g left, the coach says to go back or start again" {
+  desk = Desk.draining_until(5)
+  expect desk.state.practice.plant.mass() == 957 and desk.shows([go_back_or_restart])
+}
+
+test "the tanker doesn't spare the last 172 kg, and going back as the coach says undoes that" {
+  var desk = Desk.draining_until(3)
+  desk.run_until(3, 11)
+  desk.press("d".repeat(20))
+  desk.run_until(5, 0)
+  expect desk.shows(["Microbes  172 kg"])
+
+  desk.press("t-")
+  desk.wait_beats(1)
+  expect desk.shows(["Fri 00:01", "Microbes  0 kg", go_back_or_restart])
+
+  desk.go_back_to("Day 4 Thu evening")
+  expect desk.state.practice.reports.size == 10 and not desk.shows([go_back_or_restart])
+}
+
+// The pages and the window's size
+
+test "the screen can be drawn at any size" (columns: u8, rows: u8) {
+  desk = Desk.new((columns, rows))
+  expect desk.shows(["Settling"]) == (columns >= 80 and rows >= 24)
+}
+
+test "the tanks and the trends draw on a canvas of any size, even one that no window would give" (
+  columns: u8,
+  rows: u8,
+) {
+  state = Desk.each_way_of_comparing().state
+  var tanks = Frame.new((columns, rows)), charts = Frame.new((columns, rows))
+  picture.draw(edit tanks, state.practice, state.beats)
+  trends.draw(edit charts, state)
+  if columns >= min_columns and rows >= 2 {
+    expect tanks.text().starts_with("Sewage") and charts.text().starts_with("  Sewage")
+  }
+}
+
+pub fn shows_all_keys(desk: Desk) -> Bool { desk.shows([page_keys(desk.state.page), "q quit"]) }
+
+fn Desk.expect_tab_goes_round(edit self) {
+  before = copy @state
+  for tabs in 1..=3 {
+    @press("\t")
+    page = [app.Page.plant, :trends, :reports][(Int(before.page) + tabs) % 3]
+    expect @state == App { ..before, page } and shows_all_keys(self)
+    expect @runs == Desk.of(@state, @size).runs
+  }
+}
+
+type Move =
+  | event(u8)
+  | wait(Quarters)
+  | resize_to_fit(ExtraColumns, ExtraRows)
+  | resize(u8, u8)
+  | go_round
+
+type Moves = List<Move> where it.size <= 30
+
+test "after any keys and changes of size, Tab goes round the pages and draws each one whole" (
+  moves: Moves,
+) {
+  var desk = Desk.each_way_of_comparing(), size = (80, 24)
+  for move in moves + [Move.go_round] {
+    match move {
+      :event(choice) => desk.send_any_but_quit(choice)
+      :wait(quarters) => desk.state.run(quarters * 15)
+      :resize_to_fit(columns, rows) => size = (80 + columns, 24 + rows)
+      :resize(columns, rows) => size = (Int(columns), Int(rows))
+      :go_round => if size.0 >= 80 and size.1 >= 24 and desk.state.dialog is none {
+        desk.expect_tab_goes_round()
+      }
+    }
+
+    desk.resize(size)
+    desk.wait_beats(1)
+    expect desk.shows(["q quit"]) == (size.0 >= 80 and size.1 >= 24)
+  }
 }
