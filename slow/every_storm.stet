@@ -4,9 +4,8 @@
 //
 //     stet build slow/every_storm.stet -o tmp/every_storm && tmp/every_storm
 import /src/calendar { day }
-import /src/coach
-import /src/practice { Practice }
 import /src/town { Seed, Storm }
+import /src/trainee
 
 const spell_length = 4 * day
 
@@ -29,23 +28,16 @@ fn seeds_for_every_storm() -> List<Seed> {
   seeds
 }
 
-// The trainee does what the coach says, one notch every quarter of an hour.
 fn comes_through_coached(seed: Seed) -> Bool {
-  var run = Practice.new(seed)
-  while run.now < spells * spell_length + 2 * day {
-    if coach.remedy(coach.advise(run)) is some((control, turn)) { run.turn(control, turn) }
-    run.run(15)
-  }
-
-  run.reports.all(shift => shift.verdict().meets_permit)
+  practice = trainee.coached(seed, spells * spell_length + 2 * day - calendar.opening_time)
+  practice.reports.all(shift => shift.verdict().meets_permit)
 }
 
 // The first storm always does harm, and so does the evening after a holiday.
 fn suffers_alone(seed: Seed) -> Bool {
-  var run = Practice.new(seed)
-  run.run(23 * day)
-  run.reports[..4 * 3].any(shift => shift.verdict() is :cloudy)
-    and [8, 22].all(homecoming => run.reports[homecoming * 3 + 1].verdict() is :dirty)
+  practice = trainee.left_alone(seed, 23 * day)
+  practice.reports[..4 * 3].any(shift => shift.verdict() is :cloudy)
+    and [8, 22].all(homecoming => practice.reports[homecoming * 3 + 1].verdict() is :dirty)
 }
 
 fn main() -> u8 {

@@ -1,22 +1,4 @@
-// Plays as a trainee who does what the coach says, one notch every quarter of an hour.
-fn Practice.follow_coach(edit self, days: Int) {
-  for _ in 0..days * 24 * 4 {
-    if remedy(advise(self)) is some((control, turn)) { @turn(control, turn) }
-    @run(15)
-  }
-}
-
-fn coached(seed: town.Seed, days: Int) -> Practice {
-  var practice = Practice.new(seed)
-  practice.follow_coach(days)
-  practice
-}
-
-fn left_alone(seed: town.Seed, days: Int) -> Practice {
-  var practice = Practice.new(seed)
-  practice.run(days * day)
-  practice
-}
+import ./trainee { coached, follow_coach, left_alone, quarter_hour }
 
 fn Practice.breaches(self) -> Int { @reports.count(each => not each.verdict().meets_permit) }
 
@@ -27,14 +9,14 @@ fn Practice.turn_fully(edit self, control: Control, turn: Turn) {
 }
 
 test "left alone, the plant clouds the river in the first storm and fouls it after the holiday" {
-  reports = left_alone(u32(each(1..=6)), 9).reports
+  reports = left_alone(u32(each(1..=6)), 9 * day).reports
   expect reports[..4 * 3].any(each => each.verdict() is :cloudy)
   expect reports[8 * 3..].any(each => each.verdict() is :dirty)
 }
 
 test "left alone, the plant clouds the river on the evening of a first storm that was due overnight" {
   (seed, from, until, clarity, waste) = each((16, 13, 3, 27, 24), (25, 12, 4, 25, 24))
-  shift = left_alone(u32(seed), 4).reports[7]
+  shift = left_alone(u32(seed), 4 * day).reports[7]
   expect calendar.day_number(shift.start) == 3 and shift.name() == "evening"
   expect (shift.verdict(), shift.clarity(), shift.waste_out()) == (:cloudy, clarity, waste)
 
@@ -46,14 +28,14 @@ test "a first storm that reaches into the day stays where it was" {
   storm = town.next_storm(10, calendar.opening_time)
   expect (storm.start, storm.end) == (2 * day + 21 * hour, 3 * day + 14 * hour)
 
-  shift = left_alone(1, 4).reports[7]
+  shift = left_alone(1, 4 * day).reports[7]
   expect (shift.verdict(), shift.clarity(), shift.waste_out()) == (:cloudy, 22, 25)
 }
 
 test "left alone in any weather, it suffers from the first storm and from every holiday" (
   seed: town.Seed,
 ) {
-  reports = left_alone(seed, 23).reports
+  reports = left_alone(seed, 23 * day).reports
   expect reports[..4 * 3].any(each => each.verdict() is :cloudy)
   for homecoming in [8, 22] {
     shift = reports[homecoming * 3 + 1]
@@ -62,29 +44,29 @@ test "left alone in any weather, it suffers from the first storm and from every 
 }
 
 test "the coach gets through the first storm, whenever it comes" (seed: town.Seed) {
-  expect coached(seed, 4).breaches() == 0
+  expect coached(seed, 4 * day).breaches() == 0
 }
 
 test "the coach meets the permit for a fortnight, on less power" {
   seed = u32(each(1..=6))
-  practice = coached(seed, 14)
+  practice = coached(seed, 14 * day)
   expect practice.breaches() == 0
-  expect practice.kilowatt_hours() < left_alone(seed, 14).kilowatt_hours() * 95 / 100
+  expect practice.kilowatt_hours() < left_alone(seed, 14 * day).kilowatt_hours() * 95 / 100
 }
 
 // After four weeks, the storms' spells and the holidays fall on the same days again.
 // slow/every_storm.stet tries each storm that those weeks can bring.
 test "the coach meets the permit for five weeks in any weather" (seed: town.Seed) {
   set_time_limit(120s)
-  expect coached(seed, 35).breaches() == 0
+  expect coached(seed, 35 * day).breaches() == 0
 }
 
 test "the coach meets the permit for a year, on less power" {
   set_time_limit(120s)
   seed = u32(each(1, 2))
-  practice = coached(seed, 364)
+  practice = coached(seed, 364 * day)
   expect practice.breaches() == 0
-  expect practice.kilowatt_hours() < left_alone(seed, 364).kilowatt_hours() * 95 / 100
+  expect practice.kilowatt_hours() < left_alone(seed, 364 * day).kilowatt_hours() * 95 / 100
 }
 
 // The coach once fattened the population for the holiday, and these storms washed it over the rim.
@@ -92,22 +74,22 @@ test "the coach gets through a storm on the eve of a holiday" {
   seed = u32(each(15, 40))
   storm = town.next_storm(seed, 16 * day)
   expect storm.strength is :storm and town.day_kind(storm.start + day) is :holiday
-  expect coached(seed, 20).breaches() == 0
+  expect coached(seed, 20 * day).breaches() == 0
 }
 
 // The coach once waited for the gauges, and with rain on top of the rush that was too late.
 test "the coach gets ahead of the rush after a holiday" {
-  var practice = coached(u32(each(12, 23, 52, 53)), 22)
+  var practice = coached(u32(each(12, 23, 52, 53)), 22 * day)
   expect practice.now == 22 * day + 6 * hour and town.day_kind(practice.now) is :homecoming
   expect advise(practice) is :rush_pumping | :rush_air
 
-  practice.follow_coach(2)
+  follow_coach(edit practice, 2 * day)
   expect practice.breaches() == 0
 }
 
 // On these seeds, a storm or a cloudburst once began in the rush, and the permit was broken.
 test "the coach gets through the rain that's due on the day after a holiday" {
-  expect coached(u32(each(3, 19, 20, 27, 38, 49)), 24).breaches() == 0
+  expect coached(u32(each(3, 19, 20, 27, 38, 49)), 24 * day).breaches() == 0
 }
 
 test "the coach notices a control that's been turned off, and repairs the harm" {
@@ -118,7 +100,7 @@ test "the coach notices a control that's been turned off, and repairs the harm" 
   practice.run(8 * hour)
   expect advise(practice) == advice
 
-  practice.follow_coach(1)
+  follow_coach(edit practice, day)
   expect practice.reports[3].verdict().meets_permit
 }
 
@@ -182,11 +164,8 @@ fn expect_recovery(edit practice: Practice) {
 
   deadline = practice.now + 28 * day
   while practice.plant.mass() < 3_000_000 or not practice.has_just_passed() {
-    advice = advise(practice)
-    expect advice is not :washed_out and practice.now < deadline
-
-    if remedy(advice) is some((control, turn)) { practice.turn(control, turn) }
-    practice.run(15)
+    expect advise(practice) is not :washed_out and practice.now < deadline
+    follow_coach(edit practice, quarter_hour)
   }
 }
 
@@ -222,7 +201,7 @@ test "when the coach says that the microbes are growing back, there are more a d
 
   if advise(practice) is not :growing_back { return }
   before = practice.plant.mass()
-  practice.follow_coach(1)
+  follow_coach(edit practice, day)
   expect practice.plant.mass() > before
 }
 
@@ -271,9 +250,9 @@ test "every first storm clouds the river, unless the trainee follows the coach o
   set_time_limit(120s)
   seeds = seeds_for_every_first_storm()
   expect seeds.filter(
-    seed => left_alone(seed, 4).reports.all(each => each.verdict() is not :cloudy)
+    seed => left_alone(seed, 4 * day).reports.all(each => each.verdict() is not :cloudy)
   ) == []
-  expect seeds.filter(seed => coached(seed, 4).breaches() > 0) == []
+  expect seeds.filter(seed => coached(seed, 4 * day).breaches() > 0) == []
   expect seeds.filter(seed => pumped_ahead(seed, hour).breaches() > 0) == []
 }
 
@@ -307,14 +286,11 @@ test "when a storm has flushed out the microbes, the coach asks for the pump bef
 }
 
 test "the coach doesn't call it dry in the middle of a shower" {
-  var practice = coached(6, 14)
+  var practice = coached(6, 14 * day)
   while practice.now < 15 * day + 2 * hour {
     is_raining = town.next_storm(6, practice.now).flow_at(practice.now) > 0
-    advice = advise(practice)
-    expect not (is_raining and advice.text.contains("it's dry"))
-
-    if remedy(advice) is some((control, turn)) { practice.turn(control, turn) }
-    practice.run(15)
+    expect not (is_raining and advise(practice).text.contains("it's dry"))
+    follow_coach(edit practice, quarter_hour)
   }
 
   expect town.storm_forecast(6, practice.now).starts_with("shower now")
@@ -345,9 +321,9 @@ test "a tanker every shift can empty the plant, and the coach still goes by what
 }
 
 // Plays as a trainee who pauses on every hour, and turns a notch for as long as the coach asks.
-fn coached_hourly(seed: town.Seed, days: Int) -> Practice {
+fn coached_hourly(seed: town.Seed, minutes: Size) -> Practice {
   var practice = Practice.new(seed)
-  for _ in 0..days * 24 {
+  for _ in 0..minutes / hour {
     while remedy(advise(practice)) is some((control, turn)) { practice.turn(control, turn) }
     practice.run(hour)
   }
@@ -356,7 +332,7 @@ fn coached_hourly(seed: town.Seed, days: Int) -> Practice {
 }
 
 test "a trainee who pauses every hour to do all that the coach asks meets the permit for a week" {
-  practice = coached_hourly(1, 7)
+  practice = coached_hourly(1, 7 * day)
   evening = practice.reports[1]
   expect (evening.verdict(), evening.clarity(), evening.waste_out()) == (:costly, 120, 15)
   expect (evening.kilowatt_hours(), evening.ledger.overflowed) == (321, 17_687)

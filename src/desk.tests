@@ -5,6 +5,7 @@ import extra/tui { Run }
 import ./app { App }
 import ./calendar { hour }
 import ./gauges { Gauge }
+import ./practice { Practice }
 import ./town { Seed }
 import ./view
 
@@ -43,6 +44,9 @@ pub fn Desk.new(size: (Int, Int) = smallest, seed: Seed = 1) -> Desk {
   desk.press("\r")
   desk
 }
+
+// Carries on with a practice that was played with no screen.
+pub fn Desk.taking_over(take practice: Practice) -> Desk { Desk.of(App { practice, dialog: none }) }
 
 // Keys and time
 

@@ -1,10 +1,5 @@
 import ./calendar { day }
-
-fn left_alone(seed: Seed, minutes: Int) -> Practice {
-  var practice = Practice.new(seed)
-  practice.run(minutes)
-  practice
-}
+import ./trainee { left_alone }
 
 test "a report is filed every eight hours" {
   expect left_alone(1, 8 * hour - 1).reports.is_empty()

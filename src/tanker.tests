@@ -1,10 +1,10 @@
 // The sludge tanker, as the trainee calls it and sees it on each page.
 import ./app
 import ./calendar { hour }
-import ./coach
 import ./desk { Desk, ExtraColumns, ExtraRows, min_columns, min_rows }
 import ./logbook
 import ./practice { Practice }
+import ./trainee
 import ./view
 
 // The chosen report's grams, from "Microbes before" down to "Microbes after".
@@ -228,15 +228,7 @@ test "with the tanker in both tries, settings of any width fit on the smallest s
 }
 
 test "the widest settings and a year's tally still leave a row for the chosen shift" {
-  var desk = Desk.new()
-  while desk.state.practice.now < 365 * calendar.day {
-    if coach.remedy(coach.advise(desk.state.practice)) is some((control, turn)) {
-      desk.state.turn(control, turn)
-    }
-
-    desk.state.run(15)
-  }
-
+  var desk = Desk.taking_over(trainee.coached(1, 365 * calendar.day - calendar.opening_time))
   for is_retry in [false, true] {
     if is_retry { desk.go_back_to("Day 366 Tue morning") }
     desk.press("ard".repeat(20))

@@ -6,6 +6,7 @@ import ./controls { Controls }
 import ./desk { Desk, ExtraColumns, ExtraRows, Quarters, down, left, right, up }
 import ./gauges { Gauge }
 import ./report
+import ./trainee { quarter_hour }
 
 // The forecast and the gauges
 
@@ -261,29 +262,26 @@ test "after going back, the coach counts the air of the minutes that were kept, 
 }
 
 test "the coach brings the plant back from 23 kg, and the reports are kept" {
-  var desk = Desk.draining_until(4), was_reassured = false
-  earlier = copy desk.state.practice.reports
+  desk = Desk.draining_until(4)
   expect desk.shows(["Microbes  23 kg"])
-  expect coach.remedy(coach.advise(desk.state.practice))
-    is some((:discard, :down) | (:return_pump, :up))
 
-  for _ in 0..28 * 24 * 4 {
-    advice = coach.advise(desk.state.practice)
+  var practice = copy desk.state.practice, was_reassured = false
+  expect coach.remedy(coach.advise(practice)) is some((:discard, :down) | (:return_pump, :up))
+
+  for _ in 0..28 * calendar.day / quarter_hour {
+    advice = coach.advise(practice)
     expect not advice.text.contains("start again")
-    if coach.remedy(advice) is some((control, turn)) {
-      desk.state.turn(control, turn)
-    } else if not was_reassured {
-      desk.press("")
-      was_reassured = desk.shows(["growing back", "can take weeks"])
+    if coach.remedy(advice) is none and not was_reassured {
+      was_reassured = Desk.taking_over(practice).shows(["growing back", "can take weeks"])
     }
 
-    desk.state.run(15)
+    trainee.follow_coach(edit practice, quarter_hour)
   }
 
-  run = desk.state.practice
-  expect was_reassured and run.plant.mass() >= 3_000_000
-  expect run.reports[earlier.size..].any(shift => shift.verdict().meets_permit)
-  expect run.reports[..earlier.size] == earlier
+  earlier = desk.state.practice.reports
+  expect was_reassured and practice.plant.mass() >= 3_000_000
+  expect practice.reports[earlier.size..].any(shift => shift.verdict().meets_permit)
+  expect practice.reports[..earlier.size] == earlier
 }
 
 test "with 957 g left, the coach says to go back or start again" {
