@@ -1,12 +1,8 @@
-import ./trainee { coached, follow_coach, left_alone, quarter_hour }
+import ./trainee { coached, follow_coach, left_alone, quarter_hour, set_controls, turn_fully }
 
 fn Practice.breaches(self) -> Int { @reports.count(each => not each.verdict().meets_permit) }
 
 fn Practice.kilowatt_hours(self) -> Int { @reports.sum(each => each.kilowatt_hours()) }
-
-fn Practice.turn_fully(edit self, control: Control, turn: Turn) {
-  for _ in 0..controls.top_notch { @turn(control, turn) }
-}
 
 test "left alone, the plant clouds the river in the first storm and fouls it after the holiday" {
   reports = left_alone(u32(each(1..=6)), 9 * day).reports
@@ -96,7 +92,7 @@ test "the coach notices a control that's been turned off, and repairs the harm" 
   (control, advice) =
     each((Control.air, Advice.choking), (Control.return_pump, Advice.sludge_piling))
   var practice = Practice.new(1)
-  practice.turn_fully(control, :down)
+  turn_fully(edit practice, control, :down)
   practice.run(8 * hour)
   expect advise(practice) == advice
 
@@ -106,23 +102,14 @@ test "the coach notices a control that's been turned off, and repairs the harm" 
 
 test "the coach says so when the population is gone" {
   var practice = Practice.new(1)
-  practice.turn_fully(:return_pump, :down)
-  practice.turn_fully(:discard, :up)
+  trainee.start_draining(edit practice)
   practice.run(10 * day)
   expect advise(practice) == :washed_out
 }
 
-fn Practice.set(edit self, wanted: Controls) {
-  for control in Control.all {
-    @turn_fully(control, :down)
-    for _ in 0..wanted.notch(control) { @turn(control, :up) }
-  }
-}
-
 // Pumps the microbes out of the plant, until it holds at most this many grams.
 fn Practice.drain_to(edit self, grams: Int) {
-  @turn_fully(:return_pump, :down)
-  @turn_fully(:discard, :up)
+  trainee.start_draining(edit self)
   while @plant.mass() > grams { @run(1) }
 }
 
@@ -139,7 +126,7 @@ test "from 20 kg up, at any time and from any settings, the coach has the plant 
   var practice = Practice.new(seed)
   practice.run(wait)
   practice.drain_to(each(20, kilograms) * 1000 + 200)
-  practice.set(settings)
+  set_controls(edit practice, settings)
   expect_recovery(edit practice)
 }
 
@@ -152,10 +139,10 @@ test "the coach has the plant back in 28 days after a tanker has left as little 
   var practice = Practice.new(seed)
   practice.run(wait)
   practice.drain_to(221_000)
-  practice.turn_fully(:discard, :down)
+  turn_fully(edit practice, :discard, :down)
   practice.call_tanker()
   practice.run(1)
-  practice.set(settings)
+  set_controls(edit practice, settings)
   expect_recovery(edit practice)
 }
 
@@ -193,7 +180,7 @@ test "when the coach says that the microbes are growing back, there are more a d
   var practice = Practice.new(seed)
   practice.run(wait)
   practice.drain_to(kilograms * 1000 + 200)
-  practice.set(Controls { ..practice.controls, air })
+  set_controls(edit practice, Controls { ..practice.controls, air })
   while remedy(advise(practice)) is some((control, turn)) {
     practice.turn(control, turn)
     if control is :air { practice.run(15) }
@@ -208,14 +195,12 @@ test "when the coach says that the microbes are growing back, there are more a d
 test "a washed-out population grows back from a few kilograms, but not from its last grams" {
   (days_neglected, recovers) = each((0, true), (1, true), (10, false))
   var practice = Practice.new(1)
-  practice.turn_fully(:return_pump, :down)
-  practice.turn_fully(:discard, :up)
+  trainee.start_draining(edit practice)
   while practice.plant.mass() >= 100_000 { practice.run(15) }
   practice.run(days_neglected * day)
   expect (practice.plant.mass() > 1000) == recovers
 
-  practice.turn_fully(:discard, :down)
-  for _ in 0..storm_return_notch { practice.turn(:return_pump, :up) }
+  set_controls(edit practice, Controls { return_pump: storm_return_notch, discard: 0 })
   practice.run(28 * day)
   expect if recovers { practice.plant.mass() > 4_000_000 } else { practice.plant.mass() < 1000 }
 }
@@ -224,7 +209,7 @@ test "a washed-out population grows back from a few kilograms, but not from its 
 fn pumped_ahead(seed: town.Seed, lead: Int) -> Practice {
   var practice = Practice.new(seed)
   practice.run(town.next_storm(seed, 0).start - lead - practice.now)
-  while practice.controls.return_pump < storm_return_notch { practice.turn(:return_pump, :up) }
+  set_controls(edit practice, Controls { return_pump: storm_return_notch })
   practice.run(4 * day + calendar.opening_time - practice.now)
   practice
 }
@@ -271,7 +256,7 @@ test "the coach never asks for a turn that a control can't make" (
 ) {
   var practice = Practice.new(seed)
   for (moved, way, minutes) in moves {
-    practice.turn_fully(moved, way)
+    turn_fully(edit practice, moved, way)
     practice.run(minutes)
     if remedy(advise(practice)) is some((control, turn)) {
       expect practice.controls.notch(control) != if turn is :up { 20 } else { 0 }
@@ -298,7 +283,7 @@ test "the coach doesn't call it dry in the middle of a shower" {
 
 test "the coach doesn't blame the rain for sludge that piled up on a dry day" {
   var practice = Practice.new(1)
-  practice.turn_fully(:return_pump, :down)
+  turn_fully(edit practice, :return_pump, :down)
   practice.run(8 * hour)
   while advise(practice) is :sludge_piling { practice.turn(:return_pump, :up) }
 
@@ -309,7 +294,7 @@ test "the coach doesn't blame the rain for sludge that piled up on a dry day" {
 
 test "a tanker every shift can empty the plant, and the coach still goes by what's left" {
   var practice = Practice.new(1)
-  practice.set(Controls { return_pump: 0, discard: 0 })
+  set_controls(edit practice, Controls { return_pump: 0, discard: 0 })
   for _ in 0..10 * 3 {
     practice.call_tanker()
     practice.run(8 * hour)
@@ -350,7 +335,7 @@ test "turning the air back down waits for the oxygen only if the plant ran with 
 
 test "the coach doesn't wait to ask for more air" {
   var practice = Practice.new(1)
-  practice.turn_fully(:air, :down)
+  turn_fully(edit practice, :air, :down)
   practice.run(14)
   expect advise(practice) is :choking
 }

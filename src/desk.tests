@@ -4,9 +4,11 @@ import extra/term_ui as ui
 import extra/tui { Run }
 import ./app { App }
 import ./calendar { hour }
+import ./controls { Control, Turn }
 import ./gauges { Gauge }
 import ./practice { Practice }
 import ./town { Seed }
+import ./trainee
 import ./view
 
 pub const min_columns = 80
@@ -61,6 +63,19 @@ pub fn Desk.press(edit self, keys: Str) {
 pub fn Desk.press_event(edit self, event: tui.Event) {
   @session.send_event(event)
   @press("")
+}
+
+pub table turn_key(control: Control, turn: Turn) -> Str {
+  :air         | :down => "a"
+  :air         | :up   => "A"
+  :return_pump | :down => "r"
+  :return_pump | :up   => "R"
+  :discard     | :down => "d"
+  :discard     | :up   => "D"
+}
+
+pub fn Desk.turn_fully(edit self, control: Control, turn: Turn) {
+  @press(turn_key(control, turn).repeat(controls.top_notch))
 }
 
 pub fn Desk.send_any_but_quit(edit self, choice: u8) {
@@ -142,7 +157,7 @@ pub fn Desk.ledger_grams(self, name: Str) -> Int? {
 // Turns the return pump off and the discard pump to full at the opening, and waits for this day.
 pub fn Desk.draining_until(day_number: Int) -> Desk {
   var desk = Desk.new()
-  desk.press("r".repeat(5) + "D".repeat(16))
+  for (control, turn) in trainee.draining_turns { desk.turn_fully(control, turn) }
   desk.state.run((day_number - 1) * calendar.day - calendar.opening_time)
   desk.press("")
   expect desk.shows(["Day {day_number} · ", " 00:00", " 0 m³/h", "10.0 m³/h"])

@@ -157,7 +157,8 @@ test "two tries of a year each still fit on the smallest screen" {
   var desk = Desk.new()
   desk.run_until(366, 6)
   desk.state.go_back(0)
-  desk.press("AR".repeat(20))
+  desk.turn_fully(:air, :up)
+  desk.turn_fully(:return_pump, :up)
   desk.run_until(366, 6)
   desk.open(:reports)
   expect desk.shows([

@@ -93,7 +93,7 @@ test "a report gives the lowest and highest settings that the plant ran with, an
 test "the widest settings fit on the smallest screen" {
   var desk = Desk.new()
   desk.state.run(hour)
-  desk.press("ARD".repeat(20))
+  for control in Control.all { desk.turn_fully(control, :up) }
   desk.state.run(7 * hour)
   desk.press("\t\t")
   expect desk.shows(["air 50 to 100% · return 100 to 400 m³/h · discard 2.0 to 10.0 m³/h"])

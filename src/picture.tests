@@ -20,7 +20,8 @@ test "with the air and the return pump off, the bubbles and the arrows stop" {
   var desk = Desk.new()
   expect desk.screen.lines()[4..14].any(line => line.contains("O"))
 
-  desk.press("a".repeat(10) + "r".repeat(5))
+  desk.turn_fully(:air, :down)
+  desk.turn_fully(:return_pump, :down)
   expect not desk.screen.lines()[4..14].any(line => line.contains("O"))
   expect not desk.shows(["◂"])
 }
@@ -68,7 +69,7 @@ test "through a storm, at any size, arrows are in just the layers above the feed
   desk.state.run(storm.start - calendar.opening_time)
 
   // With the return pump off, the sludge rises to the rim, and stays there after the rain.
-  desk.press(each("", "rrrrr"))
+  if each(false, true) { desk.turn_fully(:return_pump, :down) }
   while desk.state.practice.now < storm.end + 4 * hour {
     desk.state.run(hour)
     desk.wait_beats(1)

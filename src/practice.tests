@@ -26,9 +26,7 @@ test "a change counts from the minute that it's made" {
 // This reads the gauges every minute, as the trainee sees them, and keeps its own totals.
 test "a report agrees with the gauges, through a storm" (seed: Seed, air: controls.Notch) {
   var practice = left_alone(seed, 16 * hour)
-  while practice.controls.air != air {
-    practice.turn(:air, if practice.controls.air < air { :up } else { :down })
-  }
+  trainee.set_controls(edit practice, Controls { air })
 
   for _ in 0..9 {
     var liters = 0, waste = 0.0, budget = 0.0
@@ -99,11 +97,7 @@ test "a practice as it was at any minute is the one that stopped there" (
 
 test "a season at each extreme of the controls leaves every gauge readable" {
   var practice = Practice.new(3)
-  for control in Control.all {
-    turn = each(Turn.all)
-    for _ in 0..controls.top_notch { practice.turn(control, turn) }
-  }
-
+  for control in Control.all { trainee.turn_fully(edit practice, control, each(Turn.all)) }
   practice.run(90 * day)
   expect practice.reports.size == 270
   expect practice.reports.all(shift => 0 <= shift.clarity() <= 240 and 0 <= shift.waste_out() < 300)
@@ -134,7 +128,7 @@ test "a minute with the tanker is the same as one without, but for the load at i
 
 test "however often it's called, the tanker comes once a shift, even after shifts without it" {
   var practice = left_alone(1, day)
-  for _ in 0..4 { practice.turn(:discard, :down) }
+  trainee.turn_fully(edit practice, :discard, :down)
   for _ in 0..day {
     practice.call_tanker()
     practice.run(1)

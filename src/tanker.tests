@@ -1,6 +1,7 @@
 // The sludge tanker, as the trainee calls it and sees it on each page.
 import ./app
 import ./calendar { hour }
+import ./controls { Control, Turn }
 import ./desk { Desk, ExtraColumns, ExtraRows, min_columns, min_rows }
 import ./logbook
 import ./practice { Practice }
@@ -210,14 +211,22 @@ test "each try's settings have the word for its own tanker" {
 }
 
 test "with the tanker in both tries, settings of any width fit on the smallest screen" {
-  (air_keys, air) = each(("", "50"), ("a", "0 to 50"), ("A", "50 to 100"))
-  (return_keys, returned) = each(("", "100"), ("r", "0 to 100"), ("R", "100 to 400"))
-  (discard_keys, discard) = each(("", "2.0"), ("d", "0.0 to 2.0"), ("D", "2.0 to 10.0"))
+  (air_turn, air) = each((none, "50"), (some(Turn.down), "0 to 50"), (some(:up), "50 to 100"))
+  (return_turn, returned) =
+    each((none, "100"), (some(Turn.down), "0 to 100"), (some(:up), "100 to 400"))
+  (discard_turn, discard) =
+    each((none, "2.0"), (some(Turn.down), "0.0 to 2.0"), (some(:up), "2.0 to 10.0"))
+  turns = [
+    (Control.air, air_turn),
+    (Control.return_pump, return_turn),
+    (Control.discard, discard_turn),
+  ]
   var desk = Desk.new()
   for is_retry in [false, true] {
     if is_retry { desk.go_back_to("Day 1 Mon morning") }
     desk.run_until(1, 7)
-    desk.press("t" + "{air_keys}{return_keys}{discard_keys}".repeat(20))
+    desk.press("t")
+    for (control, turn) in turns { desk.turn_fully(control, turn else continue) }
     desk.run_until(1, 14)
   }
 
@@ -231,9 +240,10 @@ test "the widest settings and a year's tally still leave a row for the chosen sh
   var desk = Desk.taking_over(trainee.coached(1, 365 * calendar.day - calendar.opening_time))
   for is_retry in [false, true] {
     if is_retry { desk.go_back_to("Day 366 Tue morning") }
-    desk.press("ard".repeat(20))
+    for control in Control.all { desk.turn_fully(control, :down) }
     desk.run_until(366, 7)
-    desk.press("t" + "ARD".repeat(20))
+    desk.press("t")
+    for control in Control.all { desk.turn_fully(control, :up) }
     desk.run_until(366, 14)
   }
 

@@ -57,7 +57,8 @@ fn Desk.axis(self) -> Text {
 test "the trends page charts a change of air, and the oxygen's answer below it" {
   var desk = Desk.new()
   desk.state.run(hour)
-  desk.press("\t" + "a".repeat(10))
+  desk.press("\t")
+  desk.turn_fully(:air, :down)
   desk.state.run(hour)
   desk.press("")
 
@@ -72,7 +73,7 @@ test "the trends page charts a change of air, and the oxygen's answer below it" 
 
 test "on the smallest screen, the trends show that the air was off thirteen days ago" {
   var desk = Desk.new()
-  desk.press("a".repeat(10))
+  desk.turn_fully(:air, :down)
   desk.state.run(calendar.day)
   desk.press("A".repeat(10))
   desk.state.run(13 * calendar.day)
@@ -108,7 +109,8 @@ test "on an ordinary day, the scales stay as they are" {
 
 test "the scales move out to show a plant that was washed out, and is growing back" {
   var desk = Desk.draining_until(4)
-  desk.press("d".repeat(20) + "R".repeat(12))
+  desk.turn_fully(:discard, :down)
+  desk.press("R".repeat(12))
   desk.run_until(15, 0)
 
   // The small chart keeps its usual scale, which begins at 3,000 kg.
@@ -156,7 +158,7 @@ test "after any upset, at any size and zoom, every column is drawn within the sc
 ) {
   var desk = Desk.new((min_columns + columns, min_rows + rows), seed)
   for (control, turn, quarters) in upsets {
-    for _ in 0..controls.top_notch { desk.state.turn(control, turn) }
+    desk.turn_fully(control, turn)
     desk.state.run(quarters * 15)
   }
 
@@ -290,7 +292,8 @@ test "at every zoom, the differences are zero before the time that I went back t
 
 test "no difference is red, and the controls and the coach still work on my own plant" {
   var desk = Desk.back_before_storm()
-  desk.press("\tc" + "a".repeat(10))
+  desk.press("\tc")
+  desk.turn_fully(:air, :down)
   desk.run_until(3, 18)
   expect desk.shows(["Air       -50 %", coach.advise(desk.state.practice).text])
   for row in 0..min_rows { expect desk.red_text(row) == "" }

@@ -3,7 +3,7 @@
 import extra/tui { Frame }
 import ./calendar { hour }
 import ./controls { Controls }
-import ./desk { Desk, ExtraColumns, ExtraRows, Quarters, down, left, right, up }
+import ./desk { Desk, ExtraColumns, ExtraRows, Quarters, down, left, right, turn_key, up }
 import ./gauges { Gauge }
 import ./report
 import ./trainee { quarter_hour }
@@ -47,7 +47,7 @@ test "at any hour, the forecast and the gauges on the screen are the plant's own
 test "after an hour with no air, the oxygen is red on both pages, and with air it isn't" {
   is_air_off = each(true, false)
   var desk = Desk.new()
-  if is_air_off { desk.press("a".repeat(10)) }
+  if is_air_off { desk.turn_fully(:air, :down) }
   desk.state.run(hour)
   for (key, page) in [("", "Aeration"), ("\t", "a column")] {
     desk.press(key)
@@ -63,7 +63,7 @@ test "on both pages, just the gauges that are alarming are red, and so are their
 ) {
   var desk = Desk.new(seed: seed), seen_red = Set<Gauge>()
   while desk.state.practice.now < 5 * calendar.day {
-    if desk.state.practice.now == 4 * calendar.day { desk.press("a".repeat(10)) }
+    if desk.state.practice.now == 4 * calendar.day { desk.turn_fully(:air, :down) }
     if desk.state.practice.now == 4 * calendar.day + 12 * hour { desk.press("A".repeat(10)) }
     desk.press("")
     reading = desk.state.practice.reading()
@@ -152,15 +152,6 @@ type Act =
   | wait(Beats)
 
 type Acts = List<Act> where it.size <= 30
-
-table turn_key(control: Control, turn: controls.Turn) -> Str {
-  :air         | :down => "a"
-  :air         | :up   => "A"
-  :return_pump | :down => "r"
-  :return_pump | :up   => "R"
-  :discard     | :down => "d"
-  :discard     | :up   => "D"
-}
 
 test "speeds, pauses, pages and help leave the plant as if it had run minute by minute" (
   seed: town.Seed,
@@ -251,7 +242,8 @@ test "once I've turned the air down, the coach gives the oxygen 15 minutes to an
 test "after going back, the coach counts the air of the minutes that were kept, and no later ones" {
   (minutes_early, advice) = each((14, give_it_time), (15, oxygen_to_spare))
   var desk = Desk.new()
-  desk.press("A".repeat(10) + "DD")
+  desk.turn_fully(:air, :up)
+  desk.press("DD")
   desk.state.run(8 * hour - minutes_early)
   desk.press("a")
   desk.run_until(1, 21)
@@ -292,7 +284,7 @@ test "with 957 g left, the coach says to go back or start again" {
 test "the tanker doesn't spare the last 172 kg, and going back as the coach says undoes that" {
   var desk = Desk.draining_until(3)
   desk.run_until(3, 11)
-  desk.press("d".repeat(20))
+  desk.turn_fully(:discard, :down)
   desk.run_until(5, 0)
   expect desk.shows(["Microbes  172 kg"])
 
