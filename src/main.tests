@@ -20,10 +20,17 @@ test "q quits, and the terminal is put back" {
   expect Stdout.out.contains("The Hungry Treatment Tank")
 }
 
+// Takes the shift at 4 h/s, and types these keys ten hours into the practice, when just one shift
+// has finished. They come half a beat later, so that they can't tie with one.
+fn type_in_second_shift(keys: Str) {
+  (start, ten_hours) = (1s, 2500ms)
+  Stdin.after(start, "\r++")
+  Stdin.after(start + ten_hours + app.beat / 2, keys)
+}
+
 test "the finished shifts are summed up at the end" {
   run_as_written()
-  Stdin.after(1s, "\r++")
-  Stdin.after(3550ms, "?qy")
+  type_in_second_shift("?qy")
   expect main() == 0
   expect Stdout.out.ends_with("1/1 shifts met the permit, 1 within budget · 240 kWh · 10 kg lost\n")
 }
@@ -35,15 +42,13 @@ fn parting_words() -> Text {
 
 test "after going back to the first shift, quitting says only that" {
   run_as_written()
-  Stdin.after(1s, "\r++")
-  Stdin.after(3550ms, "\t\tbyqy")
+  type_in_second_shift("\t\tbyqy")
   expect main() == 0 and parting_words() == "Went back 1 time.\n"
 }
 
 test "starting again forgets the times that I went back" {
   run_as_written()
-  Stdin.after(1s, "\r++")
-  Stdin.after(3550ms, "\t\tbyny++")
+  type_in_second_shift("\t\tbyny++")
   Stdin.after(6s, "qy")
   expect main() == 0
   expect parting_words() == "1/1 shifts met the permit, 1 within budget · 240 kWh · 10 kg lost\n"
@@ -112,8 +117,7 @@ test "Ctrl-C isn't a success" {
 
 test "Ctrl-C and a signal don't ask, or wait for an answer to the question" {
   run_as_written()
-  Stdin.after(1s, "\r++")
-  Stdin.after(3550ms, each(" ", "q"))
+  type_in_second_shift(each(" ", "q"))
   if each(true, false) {
     Stdin.after(4s, "\x03")
     expect main() == 130

@@ -141,7 +141,7 @@ test "the speed makes no difference to the plant" {
 
 type Beats = Int where 0 <= it <= 12
 
-type Act =
+type KeyStep =
   | turn(Control, controls.Turn)
   | call_tanker
   | faster
@@ -151,11 +151,11 @@ type Act =
   | help
   | wait(Beats)
 
-type Acts = List<Act> where it.size <= 30
+type KeySteps = List<KeyStep> where it.size <= 30
 
 test "speeds, pauses, pages and help leave the plant as if it had run minute by minute" (
   seed: town.Seed,
-  acts: Acts,
+  steps: KeySteps,
 ) {
   // A storm and the end of a shift are near.
   var plain = Practice.new(seed)
@@ -164,8 +164,8 @@ test "speeds, pauses, pages and help leave the plant as if it had run minute by 
   desk.state.practice = plain
 
   var speed = 1, page = 0, is_paused = false
-  for act in acts {
-    match act {
+  for step in steps {
+    match step {
       :turn(control, turn) => {
         desk.press(turn_key(control, turn))
         if page != 2 { plain.turn(control, turn) }
@@ -328,21 +328,21 @@ fn Desk.expect_tab_goes_round(edit self) {
   }
 }
 
-type Move =
+type WindowStep =
   | event(u8)
   | wait(Quarters)
   | resize_to_fit(ExtraColumns, ExtraRows)
   | resize(u8, u8)
   | go_round
 
-type Moves = List<Move> where it.size <= 30
+type WindowSteps = List<WindowStep> where it.size <= 30
 
 test "after any keys and changes of size, Tab goes round the pages and draws each one whole" (
-  moves: Moves,
+  steps: WindowSteps,
 ) {
   var desk = Desk.each_way_of_comparing(), size = (80, 24)
-  for move in moves + [Move.go_round] {
-    match move {
+  for step in steps + [WindowStep.go_round] {
+    match step {
       :event(choice) => desk.send_any_but_quit(choice)
       :wait(quarters) => desk.state.run(quarters * 15)
       :resize_to_fit(columns, rows) => size = (80 + columns, 24 + rows)
