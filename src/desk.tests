@@ -47,6 +47,12 @@ pub fn Desk.new(size: (Int, Int) = smallest, seed: Seed = 1) -> Desk {
   desk
 }
 
+pub fn Desk.paused() -> Desk {
+  var desk = Desk.new()
+  desk.press(" ")
+  desk
+}
+
 // Carries on with a practice that was played with no screen.
 pub fn Desk.taking_over(take practice: Practice) -> Desk { Desk.of(App { practice, dialog: none }) }
 
@@ -133,9 +139,12 @@ pub fn Desk.is_asked_to_quit(self) -> Bool {
   not @session.has_quit() and @shows(["Quit?", "Nothing is saved", "y quit"])
 }
 
+pub fn Desk.row_with(self, words: Str) -> Int {
+  @screen.lines().find_where(line => line.contains(words)) else panic("{words} isn't on the screen")
+}
+
 pub fn Desk.row_of(self, gauge: Gauge) -> Int {
-  shown = gauge.title.pad_end(10) + @state.practice.reading().text(gauge)
-  @screen.lines().find_where(line => line.contains(shown)) else panic("{shown} isn't on the screen")
+  @row_with(gauge.title.pad_end(10) + @state.practice.reading().text(gauge))
 }
 
 pub fn Desk.red_text(self, row: Int) -> Text {

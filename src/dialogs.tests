@@ -19,6 +19,18 @@ test "the plant waits during the briefing, which fits on the smallest screen" {
   expect desk.shows(["Your job", "Mon 06:10"])
 }
 
+test "Escape or Space closes the briefing, and leaves a paused plant paused" {
+  var desk = Desk.paused()
+  for event in [tui.Event.key(:escape, :plain), :key(:char(' '), :plain)] {
+    desk.press("?")
+    expect desk.shows(["Your job"])
+
+    desk.press_event(event)
+    desk.wait_beats(3)
+    expect desk.shows(["Mon 06:00", "PAUSED"]) and not desk.shows(["Your job"])
+  }
+}
+
 // A spill carries far more to the river than it takes off the gauge's average.
 test "the briefing says that the permit is on a shift's water mixed together, as it is" {
   var run = Practice.new(1), gauged = 0
@@ -85,6 +97,15 @@ test "starting again asks first, and brings back the same weather" {
 
   desk.press("ny")
   expect desk.state.practice == Practice.new(7) and desk.state.is_running()
+}
+
+test "starting again brings back the usual speed, page, control, settings and zoom" {
+  var desk = Desk.paused()
+  desk.press("++\tzDny")
+  expect desk.shows(["20 min/s", "Aeration", "▸ Air", "2.0 m³/h"])
+
+  desk.press("\t")
+  expect desk.shows(["15 min a column"])
 }
 
 // Quitting

@@ -2,7 +2,7 @@
 // trends.tests has the charts of differences.
 import extra/tui { Run }
 import ./app
-import ./desk { Desk }
+import ./desk { Desk, down }
 import ./logbook
 
 // The question
@@ -56,6 +56,14 @@ test "going back keeps the speed and the zoom, and sets the controls as for the 
   desk.go_back_to("Day 1 Mon evening")
   desk.press(" \t")
   expect desk.shows(["Mon 14:00", "55 %", "100 m³/h", "1 h/s", "1 h a column"])
+}
+
+test "going back keeps the chosen control" {
+  var desk = Desk.paused()
+  desk.run_until(1, 14)
+  desk.press("{down}{down}")
+  desk.go_back_to("Day 1 Mon morning")
+  expect desk.shows(["Mon 06:00", "▸ Discard"])
 }
 
 fn Desk.trends_at_every_zoom(edit self) -> List<List<List<Run>>> {

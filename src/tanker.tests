@@ -121,6 +121,20 @@ test "the trends page shows the tanker ready, called and gone, with readings or 
   ])
 }
 
+test "the tanker shares the trends' caption row, or with none to spare goes below two scales" {
+  var desk = Desk.paused()
+  desk.press("\t")
+  desk.resize((80, 32))
+  expect desk.row_with("Tanker ready") == desk.row_with("0 to 3,000") + 1
+  expect desk.row_with("t tanker") == desk.row_of(:discard) + 2
+  expect desk.screen.lines()[desk.row_of(:discard) + 1].trim() == "0 to 10"
+  expect desk.row_with("Showing readings") == desk.row_with("15 min a column") - 1
+
+  desk.resize((80, 33))
+  caption = desk.screen.lines()[desk.row_with("15 min a column") + 1]
+  expect caption.contains("Showing readings") and caption.ends_with("Tanker ready   t tanker")
+}
+
 test "wherever t calls the tanker, in a window of any size, the screen gives the key and its effect" (
   columns: ExtraColumns,
   rows: ExtraRows,

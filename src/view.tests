@@ -44,6 +44,21 @@ test "at any hour, the forecast and the gauges on the screen are the plant's own
   ])
 }
 
+fn Desk.forecast_style(self, words: Str) -> tui.Style? {
+  @runs[1].first_where(run => run.text.contains(words))?.style
+}
+
+test "the forecast turns yellow for just the event that's under twelve hours off" {
+  var desk = Desk.paused()
+  desk.run_until(2, 22)
+  expect desk.forecast_style("storm in 12 h") == tui.Style {}
+
+  desk.state.run(1)
+  desk.press("")
+  expect desk.forecast_style("storm in 11 h") == tui.Style { color: :yellow }
+  expect desk.forecast_style("holiday weekend in 3 d 1 h") == tui.Style {}
+}
+
 test "after an hour with no air, the oxygen is red on both pages, and with air it isn't" {
   is_air_off = each(true, false)
   var desk = Desk.new()
@@ -130,6 +145,15 @@ test "time passes at the chosen speed, and not while it's paused" {
   expect desk.shows(["Mon 10:20", "4 h/s"])
 }
 
+test "= speeds the plant up as + does" {
+  var desk = Desk.paused()
+  desk.press("= ")
+  expect desk.shows(["1 h/s"])
+
+  desk.press("==")
+  expect desk.shows(["4 h/s"])
+}
+
 test "the speed makes no difference to the plant" {
   var slow = Desk.new(), fast = Desk.new()
   slow.press("-aR")
@@ -212,12 +236,44 @@ test "speeds, pauses, pages and help leave the plant as if it had run minute by 
 
 // The coach's line
 
-const oxygen_to_spare = "There's oxygen to spare"
+const oxygen_to_spare = "There's oxygen to spare. Less air would save power."
 const give_it_time = "You've turned the air down. Give the oxygen time to answer."
 const go_back_or_restart = "Almost no microbes left. Go back (b in reports) or start again (n)."
 
 test "all the coach's advice fits on the smallest screen" {
   expect "Coach       {each(coach.Advice.all).text}".char_count() <= min_columns
+}
+
+test "the coach lets the discard pump be a notch from what it wants, and no more" {
+  var desk = Desk.paused()
+  for (keys, discard, advice) in [
+    ("dd", "1.0 m³/h", "Discard more, or the sludge will get too thick to settle."),
+    ("D", "1.5 m³/h", oxygen_to_spare),
+    ("D", "2.0 m³/h", oxygen_to_spare),
+    ("D", "2.5 m³/h", oxygen_to_spare),
+    ("D", "3.0 m³/h", "Discard less, or there will be too few microbes for the waste."),
+  ] {
+    desk.press(keys)
+    expect desk.shows([discard, advice])
+  }
+}
+
+test "the coach thins the sludge before a storm, then asks for the pump, and then says to hold on" {
+  var desk = Desk.paused()
+  desk.run_until(3, 8)
+  desk.state.run(59)
+  desk.press("")
+  expect desk.shows(["Wed 08:59", "The rain will outrun sludge this thick. Discard more now."])
+
+  desk.run_until(3, 9)
+  expect desk.shows(["Rain pushes sludge into the settling tank. Pump it back faster."])
+
+  desk.run_until(3, 17)
+  desk.press("R".repeat(7))
+  expect desk.shows([
+    "240 m³/h",
+    "The water is outrunning the sludge. Hold on until the rain eases.",
+  ])
 }
 
 test "once I've turned the air down, the coach gives the oxygen 15 minutes to answer" {
