@@ -3,12 +3,12 @@ import extra/term_ui as ui
 import extra/tui { Run }
 import ./app { App }
 import ./calendar
+import ./chart
 import ./controls { Control }
 import ./gauges { Gauge, Reading }
 import ./history { History }
 import ./report { Report }
 import ./styles
-import ./trends
 
 const main_gauges: [Gauge] = [:oxygen, :microbes, :waste_out, :clarity]
 
@@ -74,7 +74,7 @@ fn gauge_line(gauge: Gauge, reading: Reading, past: History) {
     ui.label(reading.text(gauge), style: style, width: :fixed(10))
     ui.canvas((edit frame) => {
       columns = past.columns(gauge, calendar.hour, frame.columns)
-      trends.draw_chart(edit frame, gauge, trends.Scale.usual(gauge), columns, 0, 1)
+      chart.draw_readings(edit frame, gauge, chart.Scale.usual(gauge), columns, 0, 1)
     })
   })
 }
