@@ -21,31 +21,33 @@ pub fn History.add(edit self, now: Time, reading: Reading) {
 // One column of a chart: the mean of its readings, and whether any of them was alarming.
 pub data Column { start: Time, value: F64, is_alarming: Bool }
 
-// The last `count` columns of a chart, or as many as there are, oldest first. A column begins at a
-// multiple of `minutes`, so that it keeps its shape as the chart scrolls.
-pub fn History.columns(self, gauge: Gauge, minutes: Int, count: Size) -> List<Column> {
+fn History.earliest(self) -> Int { @latest - (@readings.size - 1) * interval }
+
+// When each of a chart's last `count` columns begins, or as many as there are, oldest first. That's
+// at a multiple of `minutes`, so that a column keeps its shape as the chart scrolls.
+pub fn History.column_starts(self, minutes: Int, count: Size) -> List<Time> {
   require minutes >= interval and minutes % interval == 0
 
-  var columns = List<Column>(), end = @readings.size
-  while end > 0 and columns.size < count {
-    time = @latest - (@readings.size - end) * interval
-    first = max(end - 1 - time % minutes / interval, 0)
+  if @readings.size == 0 { return [] }
+  end = @latest / minutes + 1
+  first = max(@earliest() / minutes, end - count)
+  List.filled_by(end - first, at => Time((first + at) * minutes))
+}
+
+// A column for each of the `column_starts`.
+pub fn History.columns(self, gauge: Gauge, minutes: Int, count: Size) -> List<Column> {
+  @column_starts(minutes, count).map(start => {
+    // The oldest column and the newest may have only some of their readings.
+    offset = (start - @earliest()) / interval
+    (first, end) = (max(offset, 0), min(offset + minutes / interval, @readings.size))
     var total = 0.0, is_alarming = false
     for at in first..end {
       total += @readings[at].value(gauge)
       if @readings[at].is_alarming(gauge) { is_alarming = true }
     }
 
-    columns.push(Column {
-      start: time - time % minutes,
-      value: total / F64(end - first),
-      is_alarming,
-    })
-
-    end = first
-  }
-
-  columns.reversed()
+    Column { start, value: total / F64(end - first), is_alarming }
+  })
 }
 
 fn History.reading_at(self, time: Time) -> Reading? {
@@ -61,9 +63,9 @@ pub fn History.differences(
   minutes: Int,
   count: Size,
 ) -> List<F64?> {
-  @columns(gauge, minutes, count).map(column => {
+  @column_starts(minutes, count).map(start => {
     var total = 0.0, pairs = 0
-    for time in column.start..column.start + minutes by interval {
+    for time in start..start + minutes by interval {
       mine = @reading_at(time) else continue
       theirs = other.reading_at(time) else continue
       total += mine.difference(theirs, gauge)

@@ -30,6 +30,12 @@ test "columns begin on the hour, and a brief alarm isn't averaged away" {
   expect history.columns(:clarity, 60, 2).map(column => column.start) == [60, 120]
 }
 
+test "the columns start at every hour that has a reading" {
+  history = history_of(45, [100, 100, 100, 100, 100, 100])
+  expect history.column_starts(60, 9) == [0, 60, 120]
+  expect history.column_starts(60, 1) == [120] and history.column_starts(60, 0) == []
+}
+
 test "the last fortnight is kept" {
   columns = history_of(0, List.filled(20 * 96, 100)).columns(:clarity, day, 99)
   expect columns.size == 14 and columns[0].start == 6 * day
