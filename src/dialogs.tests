@@ -3,6 +3,7 @@ import ./calendar { hour }
 import ./desk { Choices, Desk, up }
 import ./practice { Practice }
 import ./town
+import ./trainee
 
 // The briefing
 
@@ -33,14 +34,14 @@ test "Escape or Space closes the briefing, and leaves a paused plant paused" {
 
 // A spill carries far more to the river than it takes off the gauge's average.
 test "the briefing says that the permit is on a shift's water mixed together, as it is" {
-  var run = Practice.new(1), gauged = 0
-  run.run(54 * 8 * hour)
+  var practice = trainee.left_alone(1, 54 * 8 * hour), gauged = 0
   for _ in 0..8 * hour {
-    gauged += run.reading().clarity
-    run.run(1)
+    gauged += practice.reading().clarity
+    practice.run(1)
   }
 
-  expect gauged / (8 * hour) > 2 * report.permit_clarity and run.reports[54].verdict() is :cloudy
+  expect gauged / (8 * hour) > 2 * report.permit_clarity
+    and practice.reports[54].verdict() is :cloudy
 
   desk = Desk.at_briefing()
   expect desk.shows(["mixed together", "60 cm", "25 mg/L"]) and not desk.shows(["average"])

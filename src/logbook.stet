@@ -154,7 +154,7 @@ fn settings_line(heading: Str, shift: Report, style: Style = styles.plain) {
 }
 
 fn settings(shift: Report) -> Text {
-  ran = shift.settings else panic("a finished shift has run")
+  ran = shift.extremes else panic("a finished shift has run")
   tanker = if shift.had_tanker { " · tanker" } else { "" }
   "air {setting_range(ran, :air)}% · return {setting_range(ran, :return_pump)} m³/h"
     + " · discard {setting_range(ran, :discard)} m³/h{tanker}"

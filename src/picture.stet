@@ -35,7 +35,7 @@ fn Walls.middle(self) -> Int { (@left + @right) / 2 }
 
 // What's drawn, and where. `beats` counts the frames of the animation.
 data Scene {
-  run: read Practice,
+  practice: read Practice,
   reading: Reading,
   beats: Int,
   aeration: Walls,
@@ -50,13 +50,13 @@ fn Scene.feed_row(self) -> Int {
   surface + (feed_layer * (@floor - surface)).ceil_div(layer_count)
 }
 
-pub fn draw(edit frame: Frame, run: Practice, beats: Int) {
+pub fn draw(edit frame: Frame, practice: Practice, beats: Int) {
   tank_width = (frame.columns - inlet_width - gap_width - river_width) / 2
   first = Walls { left: inlet_width, right: inlet_width + tank_width - 1 }
   second = Walls { left: first.right + gap_width + 1, right: frame.columns - river_width - 1 }
   scene = Scene {
-    run,
-    reading: run.reading(),
+    practice,
+    reading: practice.reading(),
     beats,
     aeration: first,
     settling: second,
@@ -72,7 +72,7 @@ pub fn draw(edit frame: Frame, run: Practice, beats: Int) {
 
 // Everything else is drawn over the rain.
 fn draw_rain(edit frame: Frame, scene: Scene) {
-  rain = town.next_storm(scene.run.seed, scene.run.now).flow_at(scene.run.now)
+  rain = town.next_storm(scene.practice.seed, scene.practice.now).flow_at(scene.practice.now)
   for row in 1..scene.floor {
     for column in 0..frame.columns {
       if paint.noise(column + scene.beats, row - scene.beats) < F64(rain) / 2_000_000.0 {
@@ -106,10 +106,10 @@ fn on_water(ink: Rgb, water: Rgb) -> Style {
 }
 
 fn draw_aeration(edit frame: Frame, scene: Scene) {
-  (tank, walls, beats) = (scene.run.plant.aeration, scene.aeration, scene.beats)
+  (tank, walls, beats) = (scene.practice.plant.aeration, scene.aeration, scene.beats)
   draw_walls(edit frame, scene, walls, "Aeration", "{tank.crowding().with_commas()} mg/L")
 
-  air = F64(scene.run.controls.air_percent()) / 100.0
+  air = F64(scene.practice.controls.air_percent()) / 100.0
   breath = tank.oxygen / aeration.choking_oxygen
   water = paint.blend(airless_sludge, murk(tank.crowding()), breath)
   body = paint.blend((120, 120, 115), floc, breath)
@@ -137,11 +137,11 @@ fn draw_aeration(edit frame: Frame, scene: Scene) {
 }
 
 fn draw_settling(edit frame: Frame, scene: Scene) {
-  rise = F64(scene.run.flows().rising_speed()) / 1000.0
+  rise = F64(scene.practice.flows().rising_speed()) / 1000.0
   draw_walls(edit frame, scene, scene.settling, "Settling", "water rises {rise.to_fixed(1)} m/h")
   for row in surface..scene.floor { draw_layer(edit frame, scene, row) }
 
-  tanker = scene.run.tanker()
+  tanker = scene.practice.tanker()
   frame.put(
     scene.settling.left + 1,
     surface - 1,
@@ -151,12 +151,12 @@ fn draw_settling(edit frame: Frame, scene: Scene) {
 }
 
 fn draw_layer(edit frame: Frame, scene: Scene, row: Int) {
-  (tank, walls, layer) = (scene.run.plant.settling, scene.settling, scene.layer_at(row))
+  (tank, walls, layer) = (scene.practice.plant.settling, scene.settling, scene.layer_at(row))
   crowding = tank.crowding_at(layer)
   water = murk(crowding)
 
   // Thin floc is seen to fall faster than thick, and floc that's outrun goes up.
-  is_outrun = tank.is_outrun(layer, scene.run.flows())
+  is_outrun = tank.is_outrun(layer, scene.practice.flows())
   beats_a_dot = if crowding < 2000 { 2 } else if crowding < 5000 { 5 } else { 12 }
   fall = if is_outrun { -scene.beats / 2 } else { scene.beats / beats_a_dot }
   for column in walls.left + 1..walls.right {
@@ -199,7 +199,7 @@ fn Scene.pipe(self, length: Int, flow: Int, full: Int, is_leftward: Bool = false
 }
 
 fn draw_pipes(edit frame: Frame, scene: Scene) {
-  (first, second, flows) = (scene.aeration, scene.settling, scene.run.flows())
+  (first, second, flows) = (scene.aeration, scene.settling, scene.practice.flows())
   sewage = scene.reading.sewage_flow
   sludge = Style { color: paint.color(floc) }
 

@@ -1,11 +1,11 @@
 // One run of the plant, shift after shift. It knows nothing of the screen or of real time.
 import ./calendar { Time, hour }
 import ./controls { Control, Controls, Turn }
+import ./decision_log { Decisions, DecisionLog }
 import ./gauges { Reading }
 import ./history { History }
 import ./plant { Ledger, Plant, Sewage }
 import ./report { Meters, Report }
-import ./settings_log { Settings, SettingsLog }
 import ./settling { Flows }
 import ./town { Seed }
 
@@ -21,7 +21,7 @@ pub type Practice {
   pub readonly shift: Report,
   pub readonly reports: List<Report> = [],
   pub readonly history: History = History.new(),
-  pub readonly settings: SettingsLog = SettingsLog.new(),
+  pub readonly log: DecisionLog = DecisionLog.new(),
 }
   // Each shift opens with what the one before closed with, and the latest closes with what's in the
   // tanks.
@@ -46,39 +46,39 @@ pub type Practice {
   claim @shift.start == (6 + 8 * @reports.size) * 60 and @shift.minutes < 8 * 60
   claim @now == @shift.start + @shift.minutes
   claim if @shift.minutes == 0 { @shift.is_blank() }
-  claim @settings.all().size == @now - 6 * 60
+  claim @log.all().size == @now - 6 * 60
 
   // The tanker comes at most once a shift, and each report says whether it did.
-  claim every i in 0..@reports.size { has_true_tanker(@reports[i], @settings.all()) }
-  claim has_true_tanker(@shift, @settings.all())
+  claim every i in 0..@reports.size { has_true_tanker(@reports[i], @log.all()) }
+  claim has_true_tanker(@shift, @log.all())
   claim not (@is_tanker_called and @shift.had_tanker)
 
-  // The tanks, and the grams in every report, follow from the weather and the settings alone.
-  claim identical(@plant, plant_after(@seed, @settings.all(), @now - 6 * 60))
-  claim every i in 0..@reports.size { is_true_report(@reports[i], @seed, @settings.all()) }
-  claim is_true_report(@shift, @seed, @settings.all())
+  // The tanks, and the grams in every report, follow from the weather and the decisions alone.
+  claim identical(@plant, plant_after(@seed, @log.all(), @now - 6 * 60))
+  claim every i in 0..@reports.size { is_true_report(@reports[i], @seed, @log.all()) }
+  claim is_true_report(@shift, @seed, @log.all())
 
-fn a_minute_later(before: Plant, sewage: Sewage, set: Settings) -> Plant {
+fn a_minute_later(before: Plant, sewage: Sewage, decided: Decisions) -> Plant {
   var after = before
-  _ = after.run_minute(sewage, set.controls)
-  if set.had_tanker { _ = after.load_tanker() }
+  _ = after.run_minute(sewage, decided.controls)
+  if decided.had_tanker { _ = after.load_tanker() }
   after
 }
 
-// A new plant, once it has run for that many minutes with these settings.
-spec fn plant_after(seed: Seed, settings: [Settings], minutes: Int) -> Plant {
-  if not (0 < minutes <= settings.size) { return Plant.new() }
+// A new plant, once it has run for that many minutes with these decisions.
+spec fn plant_after(seed: Seed, decisions: [Decisions], minutes: Int) -> Plant {
+  if not (0 < minutes <= decisions.size) { return Plant.new() }
   time = Time.of(6 * 60 + minutes - 1) else return Plant.new()
   a_minute_later(
-    plant_after(seed, settings, minutes - 1),
+    plant_after(seed, decisions, minutes - 1),
     town.sewage(seed, time),
-    settings[minutes - 1],
+    decisions[minutes - 1],
   )
 }
 
-spec fn is_true_report(shift: Report, seed: Seed, settings: [Settings]) -> Bool {
-  before = plant_after(seed, settings, shift.start - 6 * 60)
-  after = plant_after(seed, settings, shift.start + shift.minutes - 6 * 60)
+spec fn is_true_report(shift: Report, seed: Seed, decisions: [Decisions]) -> Bool {
+  before = plant_after(seed, decisions, shift.start - 6 * 60)
+  after = plant_after(seed, decisions, shift.start + shift.minutes - 6 * 60)
   shift.closing_mass == after.aeration.microbes + after.settling.held()
     and shift.ledger.grown == after.ledger.grown - before.ledger.grown
     and shift.ledger.decayed == after.ledger.decayed - before.ledger.decayed
@@ -87,24 +87,24 @@ spec fn is_true_report(shift: Report, seed: Seed, settings: [Settings]) -> Bool 
 }
 
 // How many times the tanker came in that many minutes from the opening.
-spec fn loads_after(settings: [Settings], minutes: Int) -> Int {
-  if not (0 < minutes <= settings.size) { return 0 }
-  loads_after(settings, minutes - 1) + if settings[minutes - 1].had_tanker { 1 } else { 0 }
+spec fn loads_after(decisions: [Decisions], minutes: Int) -> Int {
+  if not (0 < minutes <= decisions.size) { return 0 }
+  loads_after(decisions, minutes - 1) + if decisions[minutes - 1].had_tanker { 1 } else { 0 }
 }
 
-spec fn has_true_tanker(shift: Report, settings: [Settings]) -> Bool {
-  before = loads_after(settings, shift.start - 6 * 60)
-  after = loads_after(settings, shift.start + shift.minutes - 6 * 60)
+spec fn has_true_tanker(shift: Report, decisions: [Decisions]) -> Bool {
+  before = loads_after(decisions, shift.start - 6 * 60)
+  after = loads_after(decisions, shift.start + shift.minutes - 6 * 60)
   after - before == if shift.had_tanker { 1 } else { 0 }
 }
 
-proof fn later_settings_are_ignored(seed: Seed, a: [Settings], b: [Settings], minutes: Int) {
+proof fn later_decisions_are_ignored(seed: Seed, a: [Decisions], b: [Decisions], minutes: Int) {
   require minutes <= a.size <= b.size, every i in 0..a.size { a[i] == b[i] }
 
   claim every m in 0..=minutes { identical(plant_after(seed, a, m), plant_after(seed, b, m)) }
   claim every m in 0..=minutes { loads_after(a, m) == loads_after(b, m) }
 
-  if minutes > 0 { later_settings_are_ignored(seed, a, b, minutes - 1) }
+  if minutes > 0 { later_decisions_are_ignored(seed, a, b, minutes - 1) }
 }
 
 spec fn handed_over(plant: Plant, earlier: [Report]) -> Int {
@@ -164,21 +164,21 @@ pub fn Practice.reading(self) -> Reading {
 fn Practice.liters_out_a_minute(self) -> Int { @flows().over_rim / hour }
 
 // Runs the plant for a minute, and then loads any tanker. Returns the entries for both.
-fn run_plant(edit tanks: Plant, sewage: Sewage, set: Settings) -> Ledger {
-  claim identical(tanks, a_minute_later(old tanks, sewage, set))
+fn run_plant(edit tanks: Plant, sewage: Sewage, decided: Decisions) -> Ledger {
+  claim identical(tanks, a_minute_later(old tanks, sewage, decided))
   claim tanks.ledger == (old tanks.ledger).plus(result)
     and tanks.opening_mass == old tanks.opening_mass
 
   spec sludge = old tanks.settling
-  spec water = plant.settling_flows(sewage, set.controls)
+  spec water = plant.settling_flows(sewage, decided.controls)
   claim result.overflowed == sludge.floc_escaping(water) + sludge.specks_escaping(water)
   claim {
     load = result.discarded - sludge.pumped_away(water)
-    if set.had_tanker { tanks.settling.has_given_tanker(load) } else { load == 0 }
+    if decided.had_tanker { tanks.settling.has_given_tanker(load) } else { load == 0 }
   }
 
-  entries = tanks.run_minute(sewage, set.controls)
-  if set.had_tanker { entries.plus(tanks.load_tanker()) } else { entries }
+  entries = tanks.run_minute(sewage, decided.controls)
+  if decided.had_tanker { entries.plus(tanks.load_tanker()) } else { entries }
 }
 
 pub fn Practice.run_minute(edit self) {
@@ -187,8 +187,7 @@ pub fn Practice.run_minute(edit self) {
   // The tanker comes just if it was called, and that uses up the call.
   spec was_called = old @is_tanker_called
   claim not @is_tanker_called
-  claim @settings.all()
-    == (old @settings).all() + [Settings { controls: @controls, had_tanker: was_called }]
+  claim @log.all() == (old @log).all() + [Decisions { controls: @controls, had_tanker: was_called }]
 
   // A report that has been filed never changes.
   claim @reports.size >= old @reports.size
@@ -222,7 +221,7 @@ pub fn Practice.run_minute(edit self) {
 
   sewage = @sewage()
   liters_out = @liters_out_a_minute()
-  decided = Settings { controls: @controls, had_tanker: @is_tanker_called }
+  decided = Decisions { controls: @controls, had_tanker: @is_tanker_called }
   entries = run_plant(edit @plant, sewage, decided)
   meters = Meters {
     liters_out,
@@ -235,13 +234,13 @@ pub fn Practice.run_minute(edit self) {
 
   @now += 1
   @is_tanker_called = false
-  @settings.add_minute(decided)
-  proof later_settings_are_ignored(@seed, (old @settings).all(), @settings.all(), old @now - 6 * 60)
+  @log.add_minute(decided)
+  proof later_decisions_are_ignored(@seed, (old @log).all(), @log.all(), old @now - 6 * 60)
   @shift.record(entries, @plant.mass(), meters)
   prove @shift.ledger == before.ledger.plus(entries)
   prove @plant.ledger == (old @plant).ledger.plus(entries)
-  prove identical(@plant, plant_after(@seed, @settings.all(), @now - 6 * 60))
-  prove is_true_report(@shift, @seed, @settings.all())
+  prove identical(@plant, plant_after(@seed, @log.all(), @now - 6 * 60))
+  prove is_true_report(@shift, @seed, @log.all())
   if @shift.minutes == report.shift_length {
     @reports.push(@shift)
     @shift = Report.new(@now, @plant.mass())
@@ -259,12 +258,12 @@ pub fn Practice.run(edit self, minutes: Size) {
   }
 }
 
-// Whether this practice has the other's weather, has run each minute with the other's settings, has
-// its controls as the other did at this time, and has no call for the tanker waiting.
+// Whether this practice has the other's weather, has run each minute with the other's decisions,
+// has its controls as the other did at this time, and has no call for the tanker waiting.
 pub spec fn Practice.follows(self, other: Practice) -> Bool {
   @seed == other.seed
-    and @settings.is_start_of(other.settings)
-    and @controls == (other.settings.all().get(@now - 6 * 60)?.controls else other.controls)
+    and @log.is_start_of(other.log)
+    and @controls == (other.log.all().get(@now - 6 * 60)?.controls else other.controls)
     and not @is_tanker_called
 }
 
@@ -283,12 +282,12 @@ pub fn Practice.as_it_was(self, time: Time) -> Practice {
   require calendar.opening_time <= time <= @now
 
   claim result.now == time and result.follows(self)
-  claim identical(result.plant, plant_after(@seed, @settings.all(), time - 6 * 60))
+  claim identical(result.plant, plant_after(@seed, @log.all(), time - 6 * 60))
   claim result.keeps_books_of(self)
 
   var again = Practice.new(@seed)
   again.replay(self, time)
-  proof later_settings_are_ignored(@seed, again.settings.all(), @settings.all(), time - 6 * 60)
+  proof later_decisions_are_ignored(@seed, again.log.all(), @log.all(), time - 6 * 60)
   again
 }
 
@@ -297,44 +296,42 @@ pub fn Practice.replay(edit self, original: Practice, until: Time) {
   require @now <= until <= original.now
 
   spec was_on_course = old @seed == original.seed
-    and (old @settings).is_start_of(original.settings)
+    and (old @log).is_start_of(original.log)
     and not old @is_tanker_called
   claim @now == until and @seed == old @seed
   claim if was_on_course { @follows(original) }
 
   while @now < until {
-    invariant if was_on_course {
-      @settings.is_start_of(original.settings) and not @is_tanker_called
-    }
+    invariant if was_on_course { @log.is_start_of(original.log) and not @is_tanker_called }
 
     proof if was_on_course { replayed_calls_are_taken(self, original) }
-    next = @settings.next_in(original.settings) else panic("the original has run this minute")
+    next = @log.next_in(original.log) else panic("the original has run this minute")
     @controls = next.controls
     if next.had_tanker { @call_tanker() }
     @run_minute()
   }
 
   // The coming minute's call is left out, since the trainee couldn't undo it as they can a turn.
-  @controls = @settings.next_in(original.settings)?.controls else original.controls
+  @controls = @log.next_in(original.log)?.controls else original.controls
 }
 
 // The original had one tanker a shift at most, so no call that's played again finds it gone.
 proof fn replayed_calls_are_taken(again: Practice, original: Practice) {
-  require again.settings.is_start_of(original.settings) and again.now < original.now
+  require again.log.is_start_of(original.log) and again.now < original.now
 
-  spec all = original.settings.all()
+  spec all = original.log.all()
   spec minute = again.now - 6 * 60
   claim not (all[minute].had_tanker and again.shift.had_tanker)
 
   shift = original.reports.get(again.reports.size) else original.shift
-  later_settings_are_ignored(again.seed, again.settings.all(), all, minute)
+  later_decisions_are_ignored(again.seed, again.log.all(), all, minute)
   loads_only_add_up(all, minute + 1, shift.start + shift.minutes - 6 * 60)
 }
 
-proof fn loads_only_add_up(settings: [Settings], earlier: Int, later: Int) {
-  require 0 <= earlier <= later <= settings.size
+proof fn loads_only_add_up(decisions: [Decisions], earlier: Int, later: Int) {
+  require 0 <= earlier <= later <= decisions.size
 
-  claim loads_after(settings, earlier) <= loads_after(settings, later)
+  claim loads_after(decisions, earlier) <= loads_after(decisions, later)
 
-  if earlier < later { loads_only_add_up(settings, earlier, later - 1) }
+  if earlier < later { loads_only_add_up(decisions, earlier, later - 1) }
 }

@@ -49,7 +49,7 @@ pub type Report {
   pub readonly watt_minutes: Size = 0,
   pub readonly budget_watt_minutes: Size = 0,
   // What the plant ran with, which is none until it has run for a minute.
-  pub readonly settings: Extremes? = none,
+  pub readonly extremes: Extremes? = none,
   pub readonly had_tanker: Bool = false,
 }
   // The books balance.
@@ -70,7 +70,7 @@ pub fn Report.record(edit self, entries: Ledger, mass: Grams, meters: Meters) {
   @waste_out_milligrams += meters.waste_out * F64(meters.liters_out)
   @watt_minutes += meters.watts
   @budget_watt_minutes += meters.budget_watts
-  @settings = controls.extremes(@settings, meters.controls)
+  @extremes = controls.extremes(@extremes, meters.controls)
   if meters.had_tanker { @had_tanker = true }
 }
 
@@ -82,7 +82,7 @@ pub spec fn Report.has_metered(self, before: Report, meters: Meters) -> Bool {
     and identical(@waste_out_milligrams, before.waste_out_milligrams + waste)
     and @watt_minutes == before.watt_minutes + meters.watts
     and @budget_watt_minutes == before.budget_watt_minutes + meters.budget_watts
-    and @settings == controls.extremes(before.settings, meters.controls)
+    and @extremes == controls.extremes(before.extremes, meters.controls)
     and @had_tanker == (before.had_tanker or meters.had_tanker)
 }
 
@@ -93,7 +93,7 @@ pub spec fn Report.is_blank(self) -> Bool {
     and identical(@waste_out_milligrams, 0.0)
     and @watt_minutes == 0
     and @budget_watt_minutes == 0
-    and @settings is none
+    and @extremes is none
     and not @had_tanker
 }
 

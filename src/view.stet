@@ -119,15 +119,15 @@ fn header(state: App) {
 // An event is highlighted from this long before it starts.
 const warning_time = 12 * calendar.hour
 
-fn forecast(run: Practice) {
-  storm_is_near = town.next_storm(run.seed, run.now).start - run.now < warning_time
-  holiday_is_near = town.next_holiday(run.now).start - run.now < warning_time
+fn forecast(practice: Practice) {
+  storm_is_near = town.next_storm(practice.seed, practice.now).start - practice.now < warning_time
+  holiday_is_near = town.next_holiday(practice.now).start - practice.now < warning_time
   ui.styled_text(
     [
       Run { text: "Forecast  ", style: styles.faint },
-      forecast_item(town.storm_forecast(run.seed, run.now), storm_is_near),
+      forecast_item(town.storm_forecast(practice.seed, practice.now), storm_is_near),
       Run { text: " · " },
-      forecast_item(town.holiday_forecast(run.now), holiday_is_near),
+      forecast_item(town.holiday_forecast(practice.now), holiday_is_near),
     ],
     wraps: false,
   )
@@ -137,8 +137,8 @@ fn forecast_item(text: Str, is_near: Bool) -> Run {
   Run { text, style: if is_near { styles.notice } else { styles.plain } }
 }
 
-fn coach_line(run: Practice) {
-  advice = coach.advise(run)
+fn coach_line(practice: Practice) {
+  advice = coach.advise(practice)
   ui.styled_text(
     [
       Run { text: "Coach       ", style: styles.faint },

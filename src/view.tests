@@ -28,19 +28,21 @@ test "at any hour, the forecast and the gauges on the screen are the plant's own
   desk.state.run(hours * hour)
   desk.press("")
 
-  run = copy desk.state.practice
-  expect desk.shows(["{town.storm_forecast(seed, run.now)} · {town.holiday_forecast(run.now)}"])
-  budget = F64(report.budget_watts(town.sewage(seed, run.now))) / 1000.0
+  practice = copy desk.state.practice
+  expect desk.shows([
+    "{town.storm_forecast(seed, practice.now)} · {town.holiday_forecast(practice.now)}",
+  ])
+  budget = F64(report.budget_watts(town.sewage(seed, practice.now))) / 1000.0
   expect desk.shows(["Power   30.0 kW (budget {budget.to_fixed(1)} kW)"])
 
   desk.press("\t")
   expect desk.shows([
-    "Sewage    {thousands(town.sewage(seed, run.now).flow)} m³/h",
-    "Oxygen    {run.plant.aeration.oxygen.to_fixed(1)} mg/L",
-    "Settled   {thousands(run.plant.settling.mass())} kg",
-    "Microbes  {thousands(run.plant.mass())} kg",
-    "Waste out {run.plant.waste_out.to_fixed(0)} mg/L",
-    "Clarity   {run.reading().clarity} cm",
+    "Sewage    {thousands(town.sewage(seed, practice.now).flow)} m³/h",
+    "Oxygen    {practice.plant.aeration.oxygen.to_fixed(1)} mg/L",
+    "Settled   {thousands(practice.plant.settling.mass())} kg",
+    "Microbes  {thousands(practice.plant.mass())} kg",
+    "Waste out {practice.plant.waste_out.to_fixed(0)} mg/L",
+    "Clarity   {practice.reading().clarity} cm",
   ])
 }
 
