@@ -208,14 +208,16 @@ pub fn Practice.run_minute(edit self) {
 
   claim @latest().ledger.overflowed
     == before.ledger.overflowed + sludge.floc_escaping(water) + sludge.specks_escaping(water)
-  claim @latest().has_metered(before, Meters {
-    liters_out: water.over_rim / 60,
-    waste_out: @plant.waste_out,
-    watts: @controls.watts(),
-    budget_watts: report.budget_watts(arriving),
-    controls: @controls,
-    had_tanker: was_called,
-  })
+  claim @latest().has_metered(
+    before,
+    Meters {
+      liters_out: water.over_rim / 60,
+      waste_out: @plant.waste_out,
+      watts: @controls.watts(),
+      budget_watts: report.budget_watts(arriving),
+    },
+    Decisions { controls: @controls, had_tanker: was_called },
+  )
 
   if @now % history.interval == 0 { @history.add(@now, @reading()) }
 
@@ -228,15 +230,13 @@ pub fn Practice.run_minute(edit self) {
     waste_out: @plant.waste_out,
     watts: @controls.watts(),
     budget_watts: report.budget_watts(sewage),
-    controls: @controls,
-    had_tanker: decided.had_tanker,
   }
 
   @now += 1
   @is_tanker_called = false
   @log.add_minute(decided)
   proof later_decisions_are_ignored(@seed, (old @log).all(), @log.all(), old @now - 6 * 60)
-  @shift.record(entries, @plant.mass(), meters)
+  @shift.record(entries, @plant.mass(), meters, decided)
   prove @shift.ledger == before.ledger.plus(entries)
   prove @plant.ledger == (old @plant).ledger.plus(entries)
   prove identical(@plant, plant_after(@seed, @log.all(), @now - 6 * 60))

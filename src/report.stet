@@ -1,6 +1,7 @@
 // The report on one shift, which builds up a minute at a time.
 import ./calendar { Time, hour }
-import ./controls { Controls, Extremes }
+import ./controls { Extremes }
+import ./decision_log { Decisions }
 import ./microbes { Grams }
 import ./plant { Ledger, Sewage }
 
@@ -29,14 +30,7 @@ pub fn budget_watts(sewage: Sewage) -> Size {
 }
 
 // What the meters read in one minute.
-pub data Meters {
-  liters_out: Size,
-  waste_out: F64,
-  watts: Size,
-  budget_watts: Size,
-  controls: Controls,
-  had_tanker: Bool = false,
-}
+pub data Meters { liters_out: Size, waste_out: F64, watts: Size, budget_watts: Size }
 
 pub type Report {
   pub readonly start: Time,
@@ -60,7 +54,7 @@ pub fn Report.new(start: Time, mass: Grams) -> Report {
 }
 
 // `mass` is what the plant holds after that minute.
-pub fn Report.record(edit self, entries: Ledger, mass: Grams, meters: Meters) {
+pub fn Report.record(edit self, entries: Ledger, mass: Grams, meters: Meters, decided: Decisions) {
   proved require mass == @closing_mass + entries.gain()
 
   @minutes += 1
@@ -70,20 +64,20 @@ pub fn Report.record(edit self, entries: Ledger, mass: Grams, meters: Meters) {
   @waste_out_milligrams += meters.waste_out * F64(meters.liters_out)
   @watt_minutes += meters.watts
   @budget_watt_minutes += meters.budget_watts
-  @extremes = controls.extremes(@extremes, meters.controls)
-  if meters.had_tanker { @had_tanker = true }
+  @extremes = controls.extremes(@extremes, decided.controls)
+  if decided.had_tanker { @had_tanker = true }
 }
 
-// Whether this report is `before` with one more minute on it, in which the meters read this.
-pub spec fn Report.has_metered(self, before: Report, meters: Meters) -> Bool {
+// Whether this report is `before` with one more minute on it, which had these meters and decisions.
+pub spec fn Report.has_metered(self, before: Report, meters: Meters, decided: Decisions) -> Bool {
   waste = meters.waste_out * F64(meters.liters_out)
   @minutes == before.minutes + 1
     and @liters_out == before.liters_out + meters.liters_out
     and identical(@waste_out_milligrams, before.waste_out_milligrams + waste)
     and @watt_minutes == before.watt_minutes + meters.watts
     and @budget_watt_minutes == before.budget_watt_minutes + meters.budget_watts
-    and @extremes == controls.extremes(before.extremes, meters.controls)
-    and @had_tanker == (before.had_tanker or meters.had_tanker)
+    and @extremes == controls.extremes(before.extremes, decided.controls)
+    and @had_tanker == (before.had_tanker or decided.had_tanker)
 }
 
 pub spec fn Report.is_blank(self) -> Bool {

@@ -1,17 +1,11 @@
 // A shift that sends out 1,000 liters a minute, with a power budget of 30 kW.
 fn steady_shift(solids_per_liter: Int, waste_out: F64, watts: Int) -> Report {
   var report = Report.new(6 * hour, 5_000_000)
-  meters = Meters {
-    liters_out: 1000,
-    waste_out,
-    watts,
-    budget_watts: 30_000,
-    controls: Controls {},
-  }
+  meters = Meters { liters_out: 1000, waste_out, watts, budget_watts: 30_000 }
 
   for _ in 0..shift_length {
     entries = Ledger { overflowed: solids_per_liter }
-    report.record(entries, report.closing_mass - solids_per_liter, meters)
+    report.record(entries, report.closing_mass - solids_per_liter, meters, Decisions {})
   }
 
   report
@@ -57,21 +51,10 @@ test "a breach of the permit counts before the power" {
 
 test "the average of the waste is by volume, and not by time" {
   var report = Report.new(0, 0)
-  report.record(Ledger {}, 0, Meters {
-    liters_out: 9000,
-    waste_out: 10.0,
-    watts: 0,
-    budget_watts: 0,
-    controls: Controls {},
-  })
-
-  report.record(Ledger {}, 0, Meters {
-    liters_out: 1000,
-    waste_out: 110.0,
-    watts: 0,
-    budget_watts: 0,
-    controls: Controls {},
-  })
+  for (liters_out, waste_out) in [(9000, 10.0), (1000, 110.0)] {
+    meters = Meters { liters_out, waste_out, watts: 0, budget_watts: 0 }
+    report.record(Ledger {}, 0, meters, Decisions {})
+  }
 
   expect report.waste_out() == 20
 }
