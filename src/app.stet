@@ -3,6 +3,7 @@ import ./calendar { hour }
 import ./controls { Control, Turn }
 import ./last_try { LastTry }
 import ./practice { Practice }
+import ./report
 import ./town { Seed }
 
 // The plant and its picture move on once a beat.
@@ -50,7 +51,7 @@ pub fn App.go_back(edit self, shift: Size) {
   require shift < @practice.reports.size
 
   spec before = old @practice
-  claim @practice.now == (6 + 8 * shift) * 60 and @practice.reports.size == shift
+  claim @practice.now == report.shift_start(shift) and @practice.reports.size == shift
   claim @practice.follows(before) and @practice.keeps_books_of(before)
   claim @practice.tanker() is :ready
   claim @page is :plant and @is_paused and @speed == old @speed and @zoom == old @zoom
@@ -58,7 +59,7 @@ pub fn App.go_back(edit self, shift: Size) {
   // What I left becomes the last try, unless no minute has run since I last went back.
   claim @last_try is some(kept)
     and kept.first_shift == shift
-    and if old @last_try is some(last) and before.now == (6 + 8 * last.first_shift) * 60 {
+    and if old @last_try is some(last) and before.now == report.shift_start(last.first_shift) {
       identical(kept.left.value, last.left.value)
     } else {
       identical(kept.left.value, before)

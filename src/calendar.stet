@@ -8,6 +8,12 @@ pub const day = 24 * hour
 // A practice begins with Monday's morning shift.
 pub const opening_time = 6 * hour
 
+// For claims: these two convert between a time and the minutes since the opening. They spell out
+// 06:00, so that a slip in `opening_time` can't change the claims along with the code.
+pub spec fn after_opening(minutes: Int) -> Int { 6 * 60 + minutes }
+
+pub spec fn since_opening(time: Int) -> Int { time - after_opening(0) }
+
 const weekdays = ["Mon", "Tue", "Wed", "Thu", "Fri", "Sat", "Sun"]
 
 // As in "Tue 14:05".

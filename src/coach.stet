@@ -150,7 +150,7 @@ pub fn advise(practice: Practice) -> Advice {
   }
 
   // It never asks for less air until the plant has run 15 minutes with no more than is set now.
-  spec minutes = practice.now - 6 * 60
+  spec minutes = calendar.since_opening(practice.now)
   spec has_oxygen_answered = every minute in minutes - 15..minutes {
     decision_log.air_at(practice.log.all(), minute) <= practice.controls.air
   }

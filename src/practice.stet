@@ -1,5 +1,5 @@
 // One run of the plant, shift after shift. It knows nothing of the screen or of real time.
-import ./calendar { Time, hour }
+import ./calendar { Time, after_opening, hour, since_opening }
 import ./controls { Control, Controls, Turn }
 import ./decision_log { Decisions, DecisionLog }
 import ./gauges { Reading }
@@ -41,12 +41,12 @@ pub type Practice {
 
   // Every minute since 06:00 on the first day is in one 8-hour shift.
   claim every i in 0..@reports.size {
-    @reports[i].start == (6 + 8 * i) * 60 and @reports[i].minutes == 8 * 60
+    @reports[i].start == report.shift_start(i) and @reports[i].minutes == 8 * 60
   }
-  claim @shift.start == (6 + 8 * @reports.size) * 60 and @shift.minutes < 8 * 60
+  claim @shift.start == report.shift_start(@reports.size) and @shift.minutes < 8 * 60
   claim @now == @shift.start + @shift.minutes
   claim if @shift.minutes == 0 { @shift.is_blank() }
-  claim @log.all().size == @now - 6 * 60
+  claim @log.all().size == since_opening(@now)
 
   // The tanker comes at most once a shift, and each report says whether it did.
   claim every i in 0..@reports.size { has_true_tanker(@reports[i], @log.all()) }
@@ -54,7 +54,7 @@ pub type Practice {
   claim not (@is_tanker_called and @shift.had_tanker)
 
   // The tanks, and the grams in every report, follow from the weather and the decisions alone.
-  claim identical(@plant, plant_after(@seed, @log.all(), @now - 6 * 60))
+  claim identical(@plant, plant_after(@seed, @log.all(), since_opening(@now)))
   claim every i in 0..@reports.size { is_true_report(@reports[i], @seed, @log.all()) }
   claim is_true_report(@shift, @seed, @log.all())
 
@@ -68,7 +68,7 @@ fn a_minute_later(before: Plant, sewage: Sewage, decided: Decisions) -> Plant {
 // A new plant, once it has run for that many minutes with these decisions.
 spec fn plant_after(seed: Seed, decisions: [Decisions], minutes: Int) -> Plant {
   if not (0 < minutes <= decisions.size) { return Plant.new() }
-  time = Time.of(6 * 60 + minutes - 1) else return Plant.new()
+  time = Time.of(after_opening(minutes - 1)) else return Plant.new()
   a_minute_later(
     plant_after(seed, decisions, minutes - 1),
     town.sewage(seed, time),
@@ -77,8 +77,8 @@ spec fn plant_after(seed: Seed, decisions: [Decisions], minutes: Int) -> Plant {
 }
 
 spec fn is_true_report(shift: Report, seed: Seed, decisions: [Decisions]) -> Bool {
-  before = plant_after(seed, decisions, shift.start - 6 * 60)
-  after = plant_after(seed, decisions, shift.start + shift.minutes - 6 * 60)
+  before = plant_after(seed, decisions, since_opening(shift.start))
+  after = plant_after(seed, decisions, since_opening(shift.start + shift.minutes))
   shift.closing_mass == after.aeration.microbes + after.settling.held()
     and shift.ledger.grown == after.ledger.grown - before.ledger.grown
     and shift.ledger.decayed == after.ledger.decayed - before.ledger.decayed
@@ -93,8 +93,8 @@ spec fn loads_after(decisions: [Decisions], minutes: Int) -> Int {
 }
 
 spec fn has_true_tanker(shift: Report, decisions: [Decisions]) -> Bool {
-  before = loads_after(decisions, shift.start - 6 * 60)
-  after = loads_after(decisions, shift.start + shift.minutes - 6 * 60)
+  before = loads_after(decisions, since_opening(shift.start))
+  after = loads_after(decisions, since_opening(shift.start + shift.minutes))
   after - before == if shift.had_tanker { 1 } else { 0 }
 }
 
@@ -235,11 +235,11 @@ pub fn Practice.run_minute(edit self) {
   @now += 1
   @is_tanker_called = false
   @log.add_minute(decided)
-  proof later_decisions_are_ignored(@seed, (old @log).all(), @log.all(), old @now - 6 * 60)
+  proof later_decisions_are_ignored(@seed, (old @log).all(), @log.all(), since_opening(old @now))
   @shift.record(entries, @plant.mass(), meters, decided)
   prove @shift.ledger == before.ledger.plus(entries)
   prove @plant.ledger == (old @plant).ledger.plus(entries)
-  prove identical(@plant, plant_after(@seed, @log.all(), @now - 6 * 60))
+  prove identical(@plant, plant_after(@seed, @log.all(), since_opening(@now)))
   prove is_true_report(@shift, @seed, @log.all())
   if @shift.minutes == report.shift_length {
     @reports.push(@shift)
@@ -263,7 +263,7 @@ pub fn Practice.run(edit self, minutes: Size) {
 pub spec fn Practice.follows(self, other: Practice) -> Bool {
   @seed == other.seed
     and @log.is_start_of(other.log)
-    and @controls == (other.log.all().get(@now - 6 * 60)?.controls else other.controls)
+    and @controls == (other.log.all().get(since_opening(@now))?.controls else other.controls)
     and not @is_tanker_called
 }
 
@@ -282,12 +282,12 @@ pub fn Practice.as_it_was(self, time: Time) -> Practice {
   require calendar.opening_time <= time <= @now
 
   claim result.now == time and result.follows(self)
-  claim identical(result.plant, plant_after(@seed, @log.all(), time - 6 * 60))
+  claim identical(result.plant, plant_after(@seed, @log.all(), since_opening(time)))
   claim result.keeps_books_of(self)
 
   var again = Practice.new(@seed)
   again.replay(self, time)
-  proof later_decisions_are_ignored(@seed, again.log.all(), @log.all(), time - 6 * 60)
+  proof later_decisions_are_ignored(@seed, again.log.all(), @log.all(), since_opening(time))
   again
 }
 
@@ -320,12 +320,12 @@ proof fn replayed_calls_are_taken(again: Practice, original: Practice) {
   require again.log.is_start_of(original.log) and again.now < original.now
 
   spec all = original.log.all()
-  spec minute = again.now - 6 * 60
+  spec minute = since_opening(again.now)
   claim not (all[minute].had_tanker and again.shift.had_tanker)
 
   shift = original.reports.get(again.reports.size) else original.shift
   later_decisions_are_ignored(again.seed, again.log.all(), all, minute)
-  loads_only_add_up(all, minute + 1, shift.start + shift.minutes - 6 * 60)
+  loads_only_add_up(all, minute + 1, since_opening(shift.start + shift.minutes))
 }
 
 proof fn loads_only_add_up(decisions: [Decisions], earlier: Int, later: Int) {

@@ -7,6 +7,9 @@ import ./plant { Ledger, Sewage }
 
 pub const shift_length = 8 * hour
 
+// For claims: when the shift that has this position starts.
+pub spec fn shift_start(position: Int) -> Int { calendar.after_opening(position * 8 * 60) }
+
 // The permit is on all the water that a shift sends to the river, mixed together. The clarity is in
 // centimeters, and the waste in milligrams a liter.
 pub const permit_clarity = 60
