@@ -9,6 +9,8 @@ import ./report { Meters, Report }
 import ./settling { Flows }
 import ./town { Seed }
 
+part practice_proofs
+
 pub type Tanker = ready | called | gone
 
 pub type Practice {
@@ -57,64 +59,6 @@ pub type Practice {
   claim identical(@plant, plant_after(@seed, @log.all(), since_opening(@now)))
   claim every i in 0..@reports.size { is_true_report(@reports[i], @seed, @log.all()) }
   claim is_true_report(@shift, @seed, @log.all())
-
-fn a_minute_later(before: Plant, sewage: Sewage, decided: Decisions) -> Plant {
-  var after = before
-  _ = after.run_minute(sewage, decided.controls)
-  if decided.had_tanker { _ = after.load_tanker() }
-  after
-}
-
-// A new plant, once it has run for that many minutes with these decisions.
-spec fn plant_after(seed: Seed, decisions: [Decisions], minutes: Int) -> Plant {
-  if not (0 < minutes <= decisions.size) { return Plant.new() }
-  time = Time.of(after_opening(minutes - 1)) else return Plant.new()
-  a_minute_later(
-    plant_after(seed, decisions, minutes - 1),
-    town.sewage(seed, time),
-    decisions[minutes - 1],
-  )
-}
-
-spec fn is_true_report(shift: Report, seed: Seed, decisions: [Decisions]) -> Bool {
-  before = plant_after(seed, decisions, since_opening(shift.start))
-  after = plant_after(seed, decisions, since_opening(shift.start + shift.minutes))
-  shift.closing_mass == after.aeration.microbes + after.settling.held()
-    and shift.ledger.grown == after.ledger.grown - before.ledger.grown
-    and shift.ledger.decayed == after.ledger.decayed - before.ledger.decayed
-    and shift.ledger.discarded == after.ledger.discarded - before.ledger.discarded
-    and shift.ledger.overflowed == after.ledger.overflowed - before.ledger.overflowed
-}
-
-// How many times the tanker came in that many minutes from the opening.
-spec fn loads_after(decisions: [Decisions], minutes: Int) -> Int {
-  if not (0 < minutes <= decisions.size) { return 0 }
-  loads_after(decisions, minutes - 1) + if decisions[minutes - 1].had_tanker { 1 } else { 0 }
-}
-
-spec fn has_true_tanker(shift: Report, decisions: [Decisions]) -> Bool {
-  before = loads_after(decisions, since_opening(shift.start))
-  after = loads_after(decisions, since_opening(shift.start + shift.minutes))
-  after - before == if shift.had_tanker { 1 } else { 0 }
-}
-
-proof fn later_decisions_are_ignored(seed: Seed, a: [Decisions], b: [Decisions], minutes: Int) {
-  require minutes <= a.size <= b.size, every i in 0..a.size { a[i] == b[i] }
-
-  claim every m in 0..=minutes { identical(plant_after(seed, a, m), plant_after(seed, b, m)) }
-  claim every m in 0..=minutes { loads_after(a, m) == loads_after(b, m) }
-
-  if minutes > 0 { later_decisions_are_ignored(seed, a, b, minutes - 1) }
-}
-
-spec fn handed_over(plant: Plant, earlier: [Report]) -> Int {
-  if earlier.size == 0 { plant.opening_mass } else { earlier[earlier.size - 1].closing_mass }
-}
-
-// The report that has the last minute on it.
-spec fn Practice.latest(self) -> Report {
-  if @shift.minutes == 0 and @reports.size > 0 { @reports[@reports.size - 1] } else { @shift }
-}
 
 pub fn Practice.new(seed: Seed) -> Practice {
   claim result.tanker() is :ready
@@ -193,31 +137,10 @@ pub fn Practice.run_minute(edit self) {
   claim @reports.size >= old @reports.size
   claim every i in 0..old @reports.size { identical(@reports[i], (old @reports)[i]) }
 
-  // The plant gets the town's sewage and the trainee's settings.
+  // The plant gets the town's sewage and the trainee's controls, and the report has the result.
   spec arriving = town.sewage(old @seed, old @now)
   claim before Plant.run_minute(_, fed, set) { fed == arriving and set == old @controls }
-
-  // The minute goes on its shift's report, with those and the water that goes to the river.
-  spec water = plant.settling_flows(arriving, old @controls)
-  spec sludge = (old @plant).settling
-  spec before = old @shift
-  claim {
-    load = @latest().ledger.discarded - before.ledger.discarded - sludge.pumped_away(water)
-    if was_called { @plant.settling.has_given_tanker(load) } else { load == 0 }
-  }
-
-  claim @latest().ledger.overflowed
-    == before.ledger.overflowed + sludge.floc_escaping(water) + sludge.specks_escaping(water)
-  claim @latest().has_metered(
-    before,
-    Meters {
-      liters_out: water.over_rim / 60,
-      waste_out: @plant.waste_out,
-      watts: @controls.watts(),
-      budget_watts: report.budget_watts(arriving),
-    },
-    Decisions { controls: @controls, had_tanker: was_called },
-  )
+  claim @has_reported_minute(old self)
 
   if @now % history.interval == 0 { @history.add(@now, @reading()) }
 
@@ -235,12 +158,15 @@ pub fn Practice.run_minute(edit self) {
   @now += 1
   @is_tanker_called = false
   @log.add_minute(decided)
-  proof later_decisions_are_ignored(@seed, (old @log).all(), @log.all(), since_opening(old @now))
   @shift.record(entries, @plant.mass(), meters, decided)
-  prove @shift.ledger == before.ledger.plus(entries)
+
+  // The plant and the shift are still those that the longer log gives.
+  proof later_decisions_are_ignored(@seed, (old @log).all(), @log.all(), since_opening(old @now))
+  prove @shift.ledger == (old @shift).ledger.plus(entries)
   prove @plant.ledger == (old @plant).ledger.plus(entries)
   prove identical(@plant, plant_after(@seed, @log.all(), since_opening(@now)))
   prove is_true_report(@shift, @seed, @log.all())
+
   if @shift.minutes == report.shift_length {
     @reports.push(@shift)
     @shift = Report.new(@now, @plant.mass())
@@ -255,23 +181,6 @@ pub fn Practice.run(edit self, minutes: Size) {
     invariant @now == old @now + done and @seed == old @seed and @controls == old @controls
 
     @run_minute()
-  }
-}
-
-// Whether this practice has the other's weather, has run each minute with the other's decisions,
-// has its controls as the other did at this time, and has no call for the tanker waiting.
-pub spec fn Practice.follows(self, other: Practice) -> Bool {
-  @seed == other.seed
-    and @log.is_start_of(other.log)
-    and @controls == (other.log.all().get(since_opening(@now))?.controls else other.controls)
-    and not @is_tanker_called
-}
-
-// Whether each of this practice's reports has the same grams as the other's.
-pub spec fn Practice.keeps_books_of(self, other: Practice) -> Bool {
-  @reports.size <= other.reports.size and every i in 0..@reports.size {
-    @reports[i].ledger == other.reports[i].ledger
-      and @reports[i].closing_mass == other.reports[i].closing_mass
   }
 }
 
@@ -313,25 +222,4 @@ pub fn Practice.replay(edit self, original: Practice, until: Time) {
 
   // The coming minute's call is left out, since the trainee couldn't undo it as they can a turn.
   @controls = @log.next_in(original.log)?.controls else original.controls
-}
-
-// The original had one tanker a shift at most, so no call that's played again finds it gone.
-proof fn replayed_calls_are_taken(again: Practice, original: Practice) {
-  require again.log.is_start_of(original.log) and again.now < original.now
-
-  spec all = original.log.all()
-  spec minute = since_opening(again.now)
-  claim not (all[minute].had_tanker and again.shift.had_tanker)
-
-  shift = original.reports.get(again.reports.size) else original.shift
-  later_decisions_are_ignored(again.seed, again.log.all(), all, minute)
-  loads_only_add_up(all, minute + 1, since_opening(shift.start + shift.minutes))
-}
-
-proof fn loads_only_add_up(decisions: [Decisions], earlier: Int, later: Int) {
-  require 0 <= earlier <= later <= decisions.size
-
-  claim loads_after(decisions, earlier) <= loads_after(decisions, later)
-
-  if earlier < later { loads_only_add_up(decisions, earlier, later - 1) }
 }
