@@ -1,8 +1,8 @@
 // An old hand who looks at the gauges and the forecast, and says the one thing that matters most.
 import ./calendar { day, hour }
 import ./controls { Control, Controls, Turn }
-import ./decision_log
 import ./practice { Practice }
+import ./recent_air
 import ./report
 import ./settling
 import ./town
@@ -152,7 +152,7 @@ pub fn advise(practice: Practice) -> Advice {
   // It never asks for less air until the plant has run 15 minutes with no more than is set now.
   spec minutes = calendar.since_opening(practice.now)
   spec has_oxygen_answered = every minute in minutes - 15..minutes {
-    decision_log.air_at(practice.log.all(), minute) <= practice.controls.air
+    recent_air.air_at(practice.log.all(), minute) <= practice.controls.air
   }
 
   claim if remedy(result) is some((:air, :down)) { has_oxygen_answered }
@@ -185,7 +185,7 @@ pub fn advise(practice: Practice) -> Advice {
   if discard_advice(practice) is some(advice) { return advice }
   if not is_overfed {
     if plant.aeration.oxygen > high_oxygen and set.air > least_air {
-      return if practice.log.recently_had_more_air(set.air) { :wait_for_oxygen } else { :spare_air }
+      return if practice.recent_air.had_more_than(set.air) { :wait_for_oxygen } else { :spare_air }
     }
 
     is_calm = not is_raining and not is_stormy and not is_rush

@@ -1,9 +1,6 @@
 // The decisions that the plant has run with. With the seed, that's all that it takes to play a
 // practice again.
-import ./controls { Controls, Notch }
-
-// How long the oxygen is given to answer a turn of the air.
-const recent_minutes = 15
+import ./controls { Controls }
 
 // All that the trainee decided about one minute.
 pub data Decisions { controls: Controls = Controls {}, had_tanker: Bool = false }
@@ -14,23 +11,13 @@ pub type DecisionLog {
   changes: Map<Int, Decisions> = Map(),
   latest: Decisions = Decisions {},
   minutes: Int = 0,
-  // A ring, in which each minute's air takes the place of the oldest.
-  recent_air: [Notch; recent_minutes] = [Controls {}.air; recent_minutes],
 }
   claim @minutes >= 0
   claim every minute, _ in @changes { minute < @minutes }
   claim @latest == (spelled_out(@changes, @minutes).last() else Decisions {})
-  claim every minute in @minutes - recent_minutes..@minutes {
-    @recent_air[minute.floor_mod(recent_minutes)] == air_at(spelled_out(@changes, @minutes), minute)
-  }
 
 // The decisions of every minute so far.
 pub spec fn DecisionLog.all(self) -> [Decisions] { spelled_out(@changes, @minutes) }
-
-// Minutes before the opening count as 50%.
-pub spec fn air_at(decisions: [Decisions], minute: Int) -> Int {
-  decisions.get(minute)?.controls.air else 10
-}
 
 spec fn spelled_out(changes: Map<Int, Decisions>, minutes: Int) -> [Decisions] {
   claim result.size == max(minutes, 0)
@@ -64,18 +51,7 @@ pub fn DecisionLog.add_minute(edit self, decided: Decisions) {
   if decided != @latest { @changes[@minutes] = decided }
   proof later_changes_are_ignored(before, @changes, @minutes)
   @latest = decided
-  @recent_air[@minutes % recent_minutes] = decided.controls.air
   @minutes += 1
-}
-
-pub fn DecisionLog.recently_had_more_air(self, than: Notch) -> Bool {
-  claim result == any minute in @all().size - 15..@all().size { air_at(@all(), minute) > than }
-
-  for minute in @minutes - recent_minutes..@minutes {
-    if @recent_air[minute.floor_mod(recent_minutes)] > than { return true }
-  }
-
-  false
 }
 
 // This log is the start of `longer`. Returns the decisions that come next there, if any do.

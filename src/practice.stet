@@ -5,6 +5,7 @@ import ./decision_log { Decisions, DecisionLog }
 import ./gauges { Reading }
 import ./history { History }
 import ./plant { Ledger, Plant, Sewage }
+import ./recent_air { RecentAir }
 import ./report { Meters, Report }
 import ./settling { Flows }
 import ./town { Seed }
@@ -24,6 +25,7 @@ pub type Practice {
   pub readonly reports: List<Report> = [],
   pub readonly history: History = History.new(),
   pub readonly log: DecisionLog = DecisionLog.new(),
+  pub readonly recent_air: RecentAir = RecentAir.new(),
 }
   // Each shift opens with what the one before closed with, and the latest closes with what's in the
   // tanks.
@@ -49,6 +51,9 @@ pub type Practice {
   claim @now == @shift.start + @shift.minutes
   claim if @shift.minutes == 0 { @shift.is_blank() }
   claim @log.all().size == since_opening(@now)
+
+  // The coach's copy of the air is never stale.
+  claim @recent_air.is_copy_of(@log.all())
 
   // The tanker comes at most once a shift, and each report says whether it did.
   claim every i in 0..@reports.size { has_true_tanker(@reports[i], @log.all()) }
@@ -158,6 +163,7 @@ pub fn Practice.run_minute(edit self) {
   @now += 1
   @is_tanker_called = false
   @log.add_minute(decided)
+  @recent_air.add_minute(@controls.air)
   @shift.record(entries, @plant.mass(), meters, decided)
 
   // The plant and the shift are still those that the longer log gives.
