@@ -1,6 +1,6 @@
 // An old hand who looks at the gauges and the forecast, and says the one thing that matters most.
 import ./calendar { day, hour }
-import ./controls { Control, Controls, Turn }
+import ./controls { Control, Controls, Notch, Turn }
 import ./practice { Practice }
 import ./recent_air
 import ./report
@@ -32,17 +32,13 @@ pub table Advice  | is_urgent: Bool | text: Str {
 
 // The turn of a control that each piece of advice asks for.
 pub table remedy(advice: Advice) -> (Control, Turn)? {
-  :choking or :feasting or :rush_air                => (:air, :up)
+  :regrow_air or :choking or :feasting or :rush_air => (:air, :up)
   :spare_air                                        => (:air, :down)
-  :storm_pumping or :sludge_piling or :rush_pumping => (:return_pump, :up)
+  :regrow_pumping or :storm_pumping or :sludge_piling or :rush_pumping => (:return_pump, :up)
   :spare_pumping                                    => (:return_pump, :down)
   :thin_for_rain or :too_many                       => (:discard, :up)
-  :keep_for_rush or :too_few                        => (:discard, :down)
-  :washed_out or :ride_it_out or :steady            => none
-  :stop_discarding                                  => (:discard, :down)
-  :regrow_pumping                                   => (:return_pump, :up)
-  :regrow_air                                       => (:air, :up)
-  :growing_back or :wait_for_oxygen                 => none
+  :stop_discarding or :keep_for_rush or :too_few    => (:discard, :down)
+  :washed_out or :growing_back or :wait_for_oxygen or :ride_it_out or :steady => none
 }
 
 // Whether what this advice says of the weather and the holidays agrees with the forecast.
@@ -65,6 +61,22 @@ spec fn agrees_with_forecast(advice: Advice, seed: town.Seed, now: calendar.Time
 pub const low_oxygen = 1.2
 pub const high_oxygen = 3.0
 
+// The aeration tank is overfed once its waste is this near the permit's limit, in milligrams a
+// liter.
+const waste_margin = 3
+
+// The percent of the microbes that may be in the settling tank before the coach asks for more
+// return. It's lower in an overfed plant, which needs them back to eat.
+const piling_percent = 30
+const overfed_piling_percent = 18
+
+// With less than this percent there, the return pump can be eased off.
+const low_sludge_percent = 20
+
+// The coach wants a notch more discard for each this many grams over its plan, or one less if
+// under.
+const grams_a_discard_notch = 100_000
+
 // Under the first of these, the coach teaches the recovery. Under the second, it gives up.
 const depleted_grams = 100_000
 const washed_out_grams = 3000
@@ -73,10 +85,75 @@ const washed_out_grams = 3000
 const storm_return_notch = 12
 const dry_return_notch = 5
 
+// The pump goes up only this long before a storm, since running it fast builds up the sludge.
+const storm_lead = hour
+
 // After a holiday, the waste climbs too fast to wait for the gauges. So from this early in the day,
 // the pump is kept at its storm notch, and the air at this one.
 const rush_start = 4 * hour
 const rush_air_notch = 14
+
+// The pumps come first, since they can lose microbes far faster than a lack of air can.
+fn recovery_advice(set: Controls, oxygen: F64) -> Advice {
+  if set.discard > 0 { return :stop_discarding }
+  if set.return_pump < storm_return_notch { return :regrow_pumping }
+
+  // So few microbes breathe so little that the oxygen lingers for hours after the air is off.
+  needs_air = set.air == 0 or oxygen < low_oxygen
+  if needs_air and set.air < controls.top_notch { :regrow_air } else { :growing_back }
+}
+
+// What the coach makes of the gauges and the forecast.
+data Conditions {
+  is_overfed: Bool,
+  is_raining: Bool,
+  // More than a shower is falling, or is about to.
+  is_stormy: Bool,
+  is_rush: Bool,
+  // The share of the microbes that are in the settling tank, where they can't eat.
+  settled_percent: Int,
+}
+
+fn Conditions.of(practice: Practice) -> Conditions {
+  (plant, now) = (practice.plant, practice.now)
+  storm = town.next_storm(practice.seed, now)
+  Conditions {
+    is_overfed: plant.aeration.waste > F64(report.permit_waste - waste_margin),
+    is_raining: now >= storm.start,
+    is_stormy: storm.strength is not :shower and now >= storm.start - storm_lead,
+    is_rush: town.day_kind(now) is :homecoming and now % day >= rush_start,
+    settled_percent: plant.settling.mass() * 100 / plant.mass(),
+  }
+}
+
+fn Conditions.least_air(self) -> Notch {
+  if @is_rush { rush_air_notch } else { 0 }
+}
+
+// What can't wait, if the water is to stay clean.
+fn water_advice(practice: Practice, conditions: Conditions) -> Advice? {
+  (set, oxygen) = (practice.controls, practice.plant.aeration.oxygen)
+  has_air_left = set.air < controls.top_notch
+
+  // Microbes that can't breathe can't eat, however many are pumped back.
+  if has_air_left and oxygen < low_oxygen { return :choking }
+
+  // The pump comes before any further air, which is no use to microbes in the settling tank. These
+  // all ask for the same turn, so the ones that name a cause come first.
+  if set.return_pump < storm_return_notch {
+    if conditions.is_stormy { return :storm_pumping }
+    if conditions.is_rush { return :rush_pumping }
+
+    most_settled = if conditions.is_overfed { overfed_piling_percent } else { piling_percent }
+    if conditions.settled_percent > most_settled { return :sludge_piling }
+  }
+
+  // Likewise for the air: the rush is a cause, and waste that's getting through is its effect.
+  if set.air < conditions.least_air() { return :rush_air }
+  if has_air_left and conditions.is_overfed and oxygen < high_oxygen { return :feasting }
+
+  none
+}
 
 // The population to aim for. It takes days to move, so the aim depends on the forecast.
 table Plan   | grams: Int {
@@ -104,8 +181,10 @@ fn discard_advice(practice: Practice) -> Advice? {
   claim if result is some(advice) { agrees_with_forecast(advice, practice.seed, practice.now) }
 
   aim = plan(practice)
-  usual = Controls {}.discard
-  wanted = (usual + (practice.plant.mass() - aim.grams) / 100_000).clamp(0, controls.top_notch)
+  extra_notches = (practice.plant.mass() - aim.grams) / grams_a_discard_notch
+  wanted = (Controls {}.discard + extra_notches).clamp(0, controls.top_notch)
+
+  // A notch either way is near enough, unless the pump should be off.
   notch = practice.controls.discard
   if notch < wanted - 1 {
     return if aim is :storm | :cloudburst { :thin_for_rain } else { :too_many }
@@ -118,14 +197,27 @@ fn discard_advice(practice: Practice) -> Advice? {
   none
 }
 
-// The pumps come first, since they can lose microbes far faster than a lack of air can.
-fn recovery_advice(set: Controls, oxygen: F64) -> Advice {
-  if set.discard > 0 { return :stop_discarding }
-  if set.return_pump < storm_return_notch { return :regrow_pumping }
+// The air comes before the return pump, since it usually draws more power.
+fn thrift_advice(practice: Practice, conditions: Conditions) -> Advice? {
+  // There's nothing to spare while waste is getting through.
+  if conditions.is_overfed { return none }
 
-  // So few microbes breathe so little that the oxygen lingers for hours after the air is off.
-  needs_air = set.air == 0 or oxygen < low_oxygen
-  if needs_air and set.air < controls.top_notch { :regrow_air } else { :growing_back }
+  set = practice.controls
+  if practice.plant.aeration.oxygen > high_oxygen and set.air > conditions.least_air() {
+    return if practice.recent_air.had_more_than(set.air) { :wait_for_oxygen } else { :spare_air }
+  }
+
+  is_calm = not conditions.is_raining and not conditions.is_stormy and not conditions.is_rush
+  is_sludge_low = conditions.settled_percent < low_sludge_percent
+  if is_calm and is_sludge_low and set.return_pump > dry_return_notch { return :spare_pumping }
+
+  none
+}
+
+// There's no turn to ask for, but a trainee who sees the sludge rise in the rain needs to hear why.
+fn waiting_advice(practice: Practice, conditions: Conditions) -> Advice {
+  is_rising = practice.plant.settling.is_outrun(settling.feed_layer - 1, practice.flows())
+  if conditions.is_raining and is_rising { :ride_it_out } else { :steady }
 }
 
 pub fn advise(practice: Practice) -> Advice {
@@ -158,42 +250,17 @@ pub fn advise(practice: Practice) -> Advice {
   claim if remedy(result) is some((:air, :down)) { has_oxygen_answered }
   claim if result is :wait_for_oxygen { not has_oxygen_answered }
 
-  plant = practice.plant
-  set = practice.controls
-  if plant.mass() < washed_out_grams { return :washed_out }
-  if plant.mass() < depleted_grams { return recovery_advice(set, plant.aeration.oxygen) }
-
-  // Clean water comes before the power bill.
-  is_overfed = plant.aeration.waste > F64(report.permit_waste - 3)
-  has_air_left = set.air < controls.top_notch
-  if has_air_left and plant.aeration.oxygen < low_oxygen { return :choking }
-
-  storm = town.next_storm(practice.seed, practice.now)
-  is_raining = practice.now >= storm.start
-  is_stormy = storm.strength is not :shower and practice.now >= storm.start - hour
-  is_rush = town.day_kind(practice.now) is :homecoming and practice.now % day >= rush_start
-  settled_percent = plant.settling.mass() * 100 / plant.mass()
-  if set.return_pump < storm_return_notch {
-    if is_stormy { return :storm_pumping }
-    if is_rush { return :rush_pumping }
-    if settled_percent > (if is_overfed { 18 } else { 30 }) { return :sludge_piling }
+  // With so few microbes, nothing matters but growing them back.
+  mass = practice.plant.mass()
+  if mass < washed_out_grams { return :washed_out }
+  if mass < depleted_grams {
+    return recovery_advice(practice.controls, practice.plant.aeration.oxygen)
   }
 
-  least_air = if is_rush { rush_air_notch } else { 0 }
-  if set.air < least_air { return :rush_air }
-  if has_air_left and is_overfed and plant.aeration.oxygen < high_oxygen { return :feasting }
-  if discard_advice(practice) is some(advice) { return advice }
-  if not is_overfed {
-    if plant.aeration.oxygen > high_oxygen and set.air > least_air {
-      return if practice.recent_air.had_more_than(set.air) { :wait_for_oxygen } else { :spare_air }
-    }
-
-    is_calm = not is_raining and not is_stormy and not is_rush
-    if is_calm and settled_percent < 20 and set.return_pump > dry_return_notch {
-      return :spare_pumping
-    }
-  }
-
-  is_rising = plant.settling.is_outrun(settling.feed_layer - 1, practice.flows())
-  if is_raining and is_rising { :ride_it_out } else { :steady }
+  // Today's water comes before the population, which takes days, and both before the power bill.
+  conditions = Conditions.of(practice)
+  water_advice(practice, conditions)
+    else discard_advice(practice)
+    else thrift_advice(practice, conditions)
+    else waiting_advice(practice, conditions)
 }
