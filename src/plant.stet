@@ -79,9 +79,9 @@ pub fn settling_flows(sewage: Sewage, controls: Controls) -> Flows {
 // Lets one minute pass, and returns that minute's entries in the ledger.
 pub fn Plant.run_minute(edit self, sewage: Sewage, controls: Controls) -> Ledger {
   claim @ledger == (old @ledger).plus(result) and @opening_mass == old @opening_mass
-  claim if controls.discard == 0 { result.discarded == 0 }
 
   // Each gram goes under the right entry. The Plant's own claim leaves growth as all the rest.
+  // `SettlingTank.settle` says plainly what these amounts mean for the rim and a pump that's off.
   spec sludge = old @settling
   spec water = settling_flows(sewage, controls)
   claim result.discarded == sludge.pumped_away(water)
@@ -90,15 +90,8 @@ pub fn Plant.run_minute(edit self, sewage: Sewage, controls: Controls) -> Ledger
     == sludge.dying(water)
       + microbes.dying(old @aeration.microbes, aeration.decay_pace(@aeration.oxygen))
 
-  // The ledger's overflow is the rim's: only specks, until the water outruns the top layer's floc.
-  spec rise = water.rising_speed()
-  spec top = sludge.floc[0]
-  claim if rise <= settling.sinking_speed(top) { result.overflowed <= old @settling.specks }
-  claim if rise > settling.sinking_speed(top) and top >= 18_000 { result.overflowed > 0 }
-
   // Microbes leave the aeration tank with the water, and only the return pump brings any back.
   spec returned = sludge.pumped(water) - sludge.pumped_away(water)
-  claim if controls.return_pump == 0 { returned == 0 }
   claim {
     alive = old @aeration.microbes + result.grown - (result.decayed - sludge.dying(water))
     @aeration.microbes == alive - aeration.flushed(alive, sewage.flow + water.returned) + returned

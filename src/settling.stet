@@ -312,7 +312,9 @@ pub fn SettlingTank.settle(edit self, flows: Flows) -> Outflow {
   claim if result.specks_over_rim > 0 { flows.rising_speed() > speck_speed }
   claim result.specks_over_rim <= old @specks
 
-  // What's outrun does escape, if there's enough of it for a whole gram to cross in a minute.
+  // What's outrun does escape, if there's enough of it for a whole gram to cross in a minute. The
+  // water may win by just 1 mm/h, which lifts one gram in 18,000 out of a 300 mm layer in that
+  // time. Specks are spread over four layers, so it takes four times as many.
   claim if flows.rising_speed() > sinking_speed(old @floc[0]) and old @floc[0] >= 18_000 {
     result.floc_over_rim > 0
   }
@@ -321,6 +323,7 @@ pub fn SettlingTank.settle(edit self, flows: Flows) -> Outflow {
     result.specks_over_rim > 0
   }
 
+  // A pump that's off takes nothing.
   claim if flows.returned == 0 { result.returned == 0 }
   claim if flows.discarded == 0 { result.discarded == 0 }
 
