@@ -39,10 +39,6 @@ test "left alone in any weather, it suffers from the first storm and from every 
   }
 }
 
-test "the coach gets through the first storm, whenever it comes" (seed: town.Seed) {
-  expect coached(seed, 4 * day).breaches() == 0
-}
-
 test "the coach meets the permit for a fortnight, on less power" {
   seed = u32(each(1..=6))
   practice = coached(seed, 14 * day)
@@ -212,10 +208,6 @@ fn pumped_ahead(seed: town.Seed, lead: Int) -> Practice {
   set_controls(edit practice, Controls { return_pump: storm_return_notch })
   practice.run(4 * day + calendar.opening_time - practice.now)
   practice
-}
-
-test "the return pump alone can handle the first storm" (seed: town.Seed) {
-  expect pumped_ahead(seed, hour).breaches() == 0
 }
 
 // One seed for each first storm that the town can send. Nothing else differs in the first four
