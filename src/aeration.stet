@@ -22,9 +22,9 @@ const full_air_transfer = 7.0 / 60.0
 pub const saturated_oxygen = 9.0
 
 // Floc starts to fall apart into specks beyond each of these.
-pub const tearing_air = 60
+const tearing_air = 60
 pub const choking_oxygen = 1.0
-pub const starving_waste = 6.0
+const starving_waste = 6.0
 
 pub type AirPercent = Int where 0 <= it <= 100
 pub type ThroughFlow = Int where 0 <= it <= 1_400_000

@@ -58,8 +58,8 @@ spec fn agrees_with_forecast(advice: Advice, seed: town.Seed, now: calendar.Time
 }
 
 // The oxygen that's enough and not wasteful, in milligrams a liter.
-pub const low_oxygen = 1.2
-pub const high_oxygen = 3.0
+const low_oxygen = 1.2
+const high_oxygen = 3.0
 
 // The aeration tank is overfed once its waste is this near the permit's limit, in milligrams a
 // liter.

@@ -11,7 +11,7 @@ pub const layer_count = 10
 pub const feed_layer = 4
 
 const area_m2 = 200
-pub const layer_depth_mm = 300
+const layer_depth_mm = 300
 const layer_m3 = area_m2 * layer_depth_mm / 1000
 pub const volume_m3 = layer_m3 * layer_count
 
