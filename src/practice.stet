@@ -117,6 +117,7 @@ fn run_plant(edit tanks: Plant, sewage: Sewage, decided: Decisions) -> Ledger {
   claim identical(tanks, a_minute_later(old tanks, sewage, decided))
   claim tanks.ledger == (old tanks.ledger).plus(result)
     and tanks.opening_mass == old tanks.opening_mass
+  claim tanks.ledger.gain() == (old tanks.ledger).gain() + result.gain()
 
   spec sludge = old tanks.settling
   spec water = plant.settling_flows(sewage, decided.controls)
@@ -128,6 +129,21 @@ fn run_plant(edit tanks: Plant, sewage: Sewage, decided: Decisions) -> Ledger {
 
   entries = tanks.run_minute(sewage, decided.controls)
   if decided.had_tanker { entries.plus(tanks.load_tanker()) } else { entries }
+}
+
+fn Practice.update_history(edit self) {
+  // With this claim, `run_minute`'s proof needn't look into the reading's trial minute.
+  claim identical(self, Practice { ..old self, history: @history })
+
+  if @now % history.interval == 0 { @history.add(@now, @reading()) }
+}
+
+fn log_minute(edit log: DecisionLog, edit recent: RecentAir, decided: Decisions) {
+  claim log.all() == (old log).all() + [decided]
+  claim if (old recent).is_copy_of((old log).all()) { recent.is_copy_of(log.all()) }
+
+  log.add_minute(decided)
+  recent.add_minute(decided.controls.air)
 }
 
 pub fn Practice.run_minute(edit self) {
@@ -147,7 +163,7 @@ pub fn Practice.run_minute(edit self) {
   claim before Plant.run_minute(_, fed, set) { fed == arriving and set == old @controls }
   claim @has_reported_minute(old self)
 
-  if @now % history.interval == 0 { @history.add(@now, @reading()) }
+  @update_history()
 
   sewage = @sewage()
   liters_out = @liters_out_a_minute()
@@ -160,18 +176,19 @@ pub fn Practice.run_minute(edit self) {
     budget_watts: report.budget_watts(sewage),
   }
 
+  @shift.record(entries, @plant.mass(), meters, decided)
   @now += 1
   @is_tanker_called = false
-  @log.add_minute(decided)
-  @recent_air.add_minute(@controls.air)
-  @shift.record(entries, @plant.mass(), meters, decided)
+  log_minute(edit @log, edit @recent_air, decided)
 
-  // The plant and the shift are still those that the longer log gives.
   proof later_decisions_are_ignored(@seed, (old @log).all(), @log.all(), since_opening(old @now))
+  proof one_more_minute(@seed, (old @log).all(), @log.all(), decided, old @now)
   prove @shift.ledger == (old @shift).ledger.plus(entries)
   prove @plant.ledger == (old @plant).ledger.plus(entries)
   prove identical(@plant, plant_after(@seed, @log.all(), since_opening(@now)))
   prove is_true_report(@shift, @seed, @log.all())
+  prove has_true_tanker(@shift, @log.all())
+  prove every i in 0..@reports.size { has_true_tanker(@reports[i], @log.all()) }
 
   if @shift.minutes == report.shift_length {
     @reports.push(@shift)

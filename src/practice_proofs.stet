@@ -2,6 +2,7 @@
 part of practice
 
 // The claims' model of `run_plant`. It's kept apart from that, so that one slip can't change both.
+// It can't be a `spec fn`, which may not assume that a call that edits a plant returns.
 fn a_minute_later(before: Plant, sewage: Sewage, decided: Decisions) -> Plant {
   var after = before
   _ = after.run_minute(sewage, decided.controls)
@@ -100,6 +101,23 @@ proof fn later_decisions_are_ignored(seed: Seed, a: [Decisions], b: [Decisions],
   claim every m in 0..=minutes { loads_after(a, m) == loads_after(b, m) }
 
   if minutes > 0 { later_decisions_are_ignored(seed, a, b, minutes - 1) }
+}
+
+proof fn one_more_minute(
+  seed: Seed,
+  earlier: [Decisions],
+  later: [Decisions],
+  decided: Decisions,
+  time: Time,
+) {
+  require later == earlier + [decided] and earlier.size == since_opening(time)
+
+  claim identical(
+    plant_after(seed, later, later.size),
+    a_minute_later(plant_after(seed, earlier, earlier.size), town.sewage(seed, time), decided),
+  )
+
+  later_decisions_are_ignored(seed, earlier, later, earlier.size)
 }
 
 proof fn loads_only_add_up(decisions: [Decisions], earlier: Int, later: Int) {
