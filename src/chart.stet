@@ -153,7 +153,7 @@ test "an end moves only for a column that's past it, and is rounded outward" {
     (2999.9, 6500.1, "2,999 to 6,501"),
     (0.0, 7000.0, "0 to 7,000"),
   )
-  columns = [highest, lowest].map(value => Column { start: 0, value, is_alarming: false })
+  columns = [highest, lowest].map(value => Column { value, is_alarming: false })
   expect Scale.to_fit(:microbes, columns).label() == label
 }
 

@@ -19,7 +19,7 @@ pub fn History.add(edit self, now: Time, reading: Reading) {
 }
 
 // One column of a chart: the mean of its readings, and whether any of them was alarming.
-pub data Column { start: Time, value: F64, is_alarming: Bool }
+pub data Column { value: F64, is_alarming: Bool }
 
 fn History.earliest(self) -> Int { @latest - (@readings.size - 1) * interval }
 
@@ -46,7 +46,7 @@ pub fn History.columns(self, gauge: Gauge, minutes: Int, count: Size) -> List<Co
       if @readings[at].is_alarming(gauge) { is_alarming = true }
     }
 
-    Column { start, value: total / F64(end - first), is_alarming }
+    Column { value: total / F64(end - first), is_alarming }
   })
 }
 

@@ -23,11 +23,12 @@ fn history_of(start: Time, clarities: [Int]) -> History {
 test "columns begin on the hour, and a brief alarm isn't averaged away" {
   history = history_of(45, [100, 200, 200, 200, 40, 80, 100])
   expect history.columns(:clarity, 60, 9) == [
-    Column { start: 0, value: 100.0, is_alarming: false },
-    Column { start: 60, value: 160.0, is_alarming: true },
-    Column { start: 120, value: 90.0, is_alarming: false },
+    Column { value: 100.0, is_alarming: false },
+    Column { value: 160.0, is_alarming: true },
+    Column { value: 90.0, is_alarming: false },
   ]
-  expect history.columns(:clarity, 60, 2).map(column => column.start) == [60, 120]
+  expect history.columns(:clarity, 60, 2).map(column => column.value) == [160.0, 90.0]
+  expect history.column_starts(60, 9) == [0, 60, 120] and history.column_starts(60, 2) == [60, 120]
 }
 
 test "the columns start at every hour that has a reading" {
@@ -37,8 +38,9 @@ test "the columns start at every hour that has a reading" {
 }
 
 test "the last fortnight is kept" {
-  columns = history_of(0, List.filled(20 * 96, 100)).columns(:clarity, day, 99)
-  expect columns.size == 14 and columns[0].start == 6 * day
+  history = history_of(0, List.filled(20 * 96, 100))
+  expect history.columns(:clarity, day, 99).size == 14
+  expect history.column_starts(day, 99).first() == 6 * day
 }
 
 expect History.new().columns(:clarity, 60, 9).is_empty()

@@ -190,14 +190,14 @@ test "at any time, width and zoom, each tick has its whole label if that fits, a
   for key in ["\t", "z", "z"] {
     desk.press(key)
     zoom = desk.state.zoom
-    columns = desk.state.practice.history.columns(:air, zoom.minutes_a_column, desk.chart_width())
+    starts = desk.state.practice.history.column_starts(zoom.minutes_a_column, desk.chart_width())
     var expected = List<Text>()
-    for at, column in columns {
-      if column.start % zoom.minutes_a_tick != 0 { continue }
+    for at, start in starts {
+      if start % zoom.minutes_a_tick != 0 { continue }
 
-      clock = calendar.clock(column.start)
-      label = if clock == "00:00" { "╵{calendar.weekday(column.start)}" } else { "╵{clock}" }
-      expected.push(if at + label.char_count() <= columns.size { label } else { "╵" })
+      clock = calendar.clock(start)
+      label = if clock == "00:00" { "╵{calendar.weekday(start)}" } else { "╵{clock}" }
+      expected.push(if at + label.char_count() <= starts.size { label } else { "╵" })
     }
 
     expect desk.axis().words().filter(word => word.starts_with("╵")).join(" ") == expected.join(" ")
